@@ -1,0 +1,41 @@
+// These run the real server on a simulated network, disk and clock.
+import json
+import server/scenarios { Reply, TestClient, anonymous, as_user, power_loss, start }
+
+with scenarios
+
+fn with_server(scene: fn()) {
+  scenarios.run(main, settings: ["ADMIN_NAME=admin", "ADMIN_PASSWORD=admin password"], scene)
+}
+
+fn log_in(name: Str) -> TestClient {
+  login = json.object().put("name", name).put("password", "{name} password").finish()
+  as_user(name).with_login(anonymous().post("/login", login))
+}
+
+fn add_unit(editor: TestClient, id: Str) -> Reply {
+  editor.post("/units", json.object().put("id", id).put("name", id).put("region", "Kent").finish())
+}
+
+test "a unit outlasts a power failure, and its id can't be used again" {
+  with_server(() => {
+    editor = log_in("admin")
+    created = add_unit(editor, "pint")
+    expect created.status() == 201
+    expect created.body == `{"id":"pint","name":"pint","region":"Kent"}`
+
+    power_loss()
+    start([])
+    expect add_unit(editor, "pint").text_at("error") == "taken"
+  })
+}
+
+test "a unit needs an editor, a plain id and a name" {
+  with_server(() => {
+    editor = log_in("admin")
+    expect add_unit(anonymous(), "pint").status() == 401
+    expect add_unit(editor, "Pint/2").text_at("field") == "id"
+    expect editor.post("/units", `{"id":"pint","name":" ","region":"Kent"}`).text_at("field")
+      == "name"
+  })
+}

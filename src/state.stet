@@ -1,0 +1,21 @@
+// The stored data, and the rules that every change to it follows.
+import server/saved_state { Tx }
+import server/store
+import ./units { Unit }
+
+pub type State { pub units: store.Table<Text, Unit> = store.Table() }
+pub State is store.Tables
+
+pub const database = saved_state.Database<State>.new()
+
+pub State is saved_state.Stored {
+  keeps_members = true
+
+  fn rules(before: State, after: State, edit tx: Tx) {
+    State { units } = after  // A new table won't compile until it's listed here.
+
+    // Every member is an editor, and `user_id` is empty in a change that no member made.
+    by_an_editor = units.all_changes(before.units, (_, _, _) => tx.user_id != "")
+    tx.guard_rule("only editors change units", by_an_editor)
+  }
+}

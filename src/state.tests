@@ -1,0 +1,20 @@
+// These break each rule in `State.rules` on purpose, which the routes never do.
+
+// Returns whether the rules let `user_id` make this edit to a State that has a pint.
+fn is_allowed(user_id: Str, make_edit: fn(edit State)) -> Bool {
+  var before = State {}
+  add_unit(edit before, "pint")
+  var after = copy before, tx = saved_state.fake_tx(user_id, Moment.epoch())
+  make_edit(edit after)
+  saved_state.run_rules(before, after, edit tx)
+  tx.broken_rule is none
+}
+
+fn add_unit(edit state: State, id: Str) {
+  state.units.insert(id, Unit { name: "A unit", region: "Kent" })
+}
+
+test "only editors change units" {
+  expect is_allowed("ann", state => add_unit(edit state, "bushel"))
+  expect not is_allowed("", state => add_unit(edit state, "bushel"))
+}

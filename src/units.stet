@@ -1,0 +1,20 @@
+// What a unit is.
+
+// Names a unit in paths and in other units' definitions, as in "winchester-bushel".
+pub type UnitId = Text
+  where is_unit_id(it), "must be 1 to 64 of a-z, 0-9 and -, and not begin with -"
+
+// A unit's name or region, as people write it.
+pub type Label = Text
+  where not it.is_blank() and it.char_count() <= 200, "must be 1 to 200 characters"
+
+pub data Unit { name: Label, region: Label }
+
+fn is_unit_id(text: Str) -> Bool {
+  1 <= text.size <= 64
+    and not text.starts_with("-")
+    and text.bytes.all(byte => byte is 'a'..='z' | '0'..='9' | '-')
+}
+
+expect is_unit_id("winchester-bushel") and is_unit_id("a".repeat(64))
+expect not is_unit_id(each("", "Pint", "a b", "a/b", "-a", "é")) and not is_unit_id("a".repeat(65))
