@@ -39,3 +39,31 @@ test "a unit needs an editor, a plain id and a name" {
       == "name"
   })
 }
+
+test "anyone can list the units, a page at a time" {
+  with_server(() => {
+    editor = log_in("admin")
+    for id in ["pint", "bushel", "litre"] { _ = add_unit(editor, id) }
+
+    first = anonymous().get("/units?limit=2")
+    expect first.int_at("units.size") == 2
+    expect first.text_at("units.0.id") == "bushel" and first.text_at("units.1.id") == "litre"
+    second = anonymous().get("/units?limit=2&cursor={first.text_at("next")}")
+    expect second.body == `{"units":[{"id":"pint","name":"pint","region":"Kent"}],"next":null}`
+  })
+}
+
+test "an editor corrects a unit's name and region" {
+  with_server(() => {
+    editor = log_in("admin")
+    labels = `{"name":"Scots pint","region":"Stirling"}`
+    expect editor.put("/units/pint", labels).status() == 404
+    expect anonymous().get("/units/pint").status() == 404
+
+    _ = add_unit(editor, "pint")
+    expect anonymous().put("/units/pint", labels).status() == 401
+    expect editor.put("/units/pint", labels).status() == 200
+    shown = anonymous().get("/units/pint")
+    expect shown.text_at("name") == "Scots pint" and shown.text_at("region") == "Stirling"
+  })
+}

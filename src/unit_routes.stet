@@ -1,17 +1,39 @@
 // The routes for units.
 import error
 import json { Json }
-import server/http { Created, Reply, Request, Response, SignedIn }
+import server/http { Anyone, Created, Reply, Request, Response, SignedIn }
 import server/verbs { Verbs }
 import ./state { database }
 import ./units { Label, Unit, UnitId }
 
-pub fn add_routes(edit router: http.Router<Text>) { router.write("POST /units", create) }
+pub fn add_routes(edit router: http.Router<Text>) {
+  router.read("GET /units", list)
+  router.read("GET /units/:id", show)
+  router.write("POST /units", create)
+  router.write("PUT /units/:id", relabel)
+}
 
 data UnitSummary is Json { id: Text, name: Text, region: Text }
 
 fn summary(id: Str, unit: Unit) -> UnitSummary {
   UnitSummary { id, name: unit.name, region: unit.region }
+}
+
+type PageSize = Int where 1 <= it <= 200
+data PageQuery is http.Query { cursor: Text = "", limit: PageSize = 50 }
+
+data UnitPage { units: List<UnitSummary>, next: Text? }
+UnitPage is Json { writes_null = true }
+
+fn list(_: Anyone, request: Request, query: PageQuery) -> UnitPage {
+  database.read(request, state => {
+    page = state.units.all().page(query.cursor, query.limit, (id, unit) => some(summary(id, unit)))
+    UnitPage { units: page.items, next: page.next }
+  })
+}
+
+fn show(_: Anyone, id: Str) -> UnitSummary {
+  summary(id, error.found(database.state().units.get(id)))
 }
 
 data NewUnit is Json { id: UnitId, name: Label, region: Label }
@@ -25,5 +47,15 @@ fn create(editor: SignedIn<Text>, request: Request, new: NewUnit) -> Response {
     unit = Unit { name: new.name, region: new.region }
     state.units.insert(new.id, unit)
     Created(summary(new.id, unit)).respond()
+  })
+}
+
+data Labels is Json { name: Label, region: Label }
+
+fn relabel(editor: SignedIn<Text>, request: Request, id: Str, labels: Labels) -> Response {
+  database.write(request, editor, (state, _) => {
+    unit = Unit { ..error.found(state.units.get(id)), name: labels.name, region: labels.region }
+    state.units.put(id, unit)
+    http.json_of(200, summary(id, unit))
   })
 }
