@@ -8,9 +8,12 @@ fn with_server(scene: fn()) {
   scenarios.run(main, settings: ["ADMIN_NAME=admin", "ADMIN_PASSWORD=admin password"], scene)
 }
 
+fn credentials(name: Str) -> Text {
+  json.object().put("name", name).put("password", "{name} password").finish()
+}
+
 fn log_in(name: Str) -> TestClient {
-  login = json.object().put("name", name).put("password", "{name} password").finish()
-  as_user(name).with_login(anonymous().post("/login", login))
+  as_user(name).with_login(anonymous().post("/login", credentials(name)))
 }
 
 fn add_unit(editor: TestClient, id: Str) -> Reply {
@@ -65,5 +68,39 @@ test "an editor corrects a unit's name and region" {
     expect editor.put("/units/pint", labels).status() == 200
     shown = anonymous().get("/units/pint")
     expect shown.text_at("name") == "Scots pint" and shown.text_at("region") == "Stirling"
+  })
+}
+
+test "only an admin adds and removes editors, and what an editor entered stays" {
+  with_server(() => {
+    admin = log_in("admin")
+    expect anonymous().post("/editors", credentials("ann")).status() == 401
+    ann_id = admin.post("/editors", credentials("ann")).text_at("id")
+    expect admin.get("/editors").text_at("editors.1.name") == "ann"
+
+    ann = log_in("ann")
+    expect add_unit(ann, "pint").status() == 201
+    expect ann.post("/editors", credentials("bo")).status() == 403
+    expect ann.get("/editors").status() == 403
+    expect ann.delete("/editors/{ann_id}").status() == 403
+
+    expect admin.delete("/editors/{ann_id}").status() == 204
+    expect add_unit(ann, "bushel").status() == 401
+    expect anonymous().get("/units/pint").status() == 200
+  })
+}
+
+test "an editor changes their password and logs out" {
+  with_server(() => {
+    before = log_in("admin")
+    changed =
+      before.post("/password", `{"old_password":"admin password","password":"a new secret"}`)
+    after = as_user("admin").with_login(changed)
+    expect anonymous().post("/login", credentials("admin")).status() == 401
+    expect add_unit(before, "pint").status() == 401
+    expect add_unit(after, "pint").status() == 201
+
+    expect after.post("/logout", "").status() == 204
+    expect add_unit(after, "bushel").status() == 401
   })
 }
