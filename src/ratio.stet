@@ -1,0 +1,87 @@
+// Exact rational numbers of any size.
+import big { Integer, Nat }
+import json { Json }
+import server/store
+
+// This module only makes Ratios in lowest terms, so `==` compares their values.
+pub type Ratio { pub readonly numerator: Integer, pub readonly denominator: Nat }
+  where not denominator.is_zero()
+
+// These are for the service's own copies, which needn't be reduced again. A client's numbers come
+// in as text, through `parse`.
+pub Ratio is Json, store.Row
+
+pub type Positive = Ratio where it.is_positive()
+
+// The most digits in a numerator or a denominator that the service reads or writes.
+pub const max_digits = big.max_decimal_digits
+
+pub fn one() -> Positive {
+  Ratio { numerator: Integer.from_int(1), denominator: Nat.from_u64(1) }
+}
+
+// Reads a whole number, a fraction or a decimal, as in "64", "-7/2" or "0.568".
+pub fn parse(text: Str) -> Ratio? {
+  (numerator, denominator) = try parse_unsigned(text.trim_prefix("-"))
+  if denominator.is_zero() { return none }
+  reduced(Integer.from_sign_and_magnitude(text.starts_with("-"), numerator), denominator)
+}
+
+fn parse_unsigned(text: Str) -> (Nat, Nat)? {
+  if text.cut('/') is (above, some(below)) {
+    return (try Nat.parse_decimal(above, max_digits), try Nat.parse_decimal(below, max_digits))
+  }
+
+  if text.cut('.') is (whole, some(places)) {
+    if whole.is_empty() or places.is_empty() { return none }
+    return (try Nat.parse_decimal(whole + places, max_digits), power_of_ten(places.size))
+  }
+
+  (try Nat.parse_decimal(text, max_digits), Nat.from_u64(1))
+}
+
+pub fn power_of_ten(exponent: Size) -> Nat { Nat.from_u64(10).pow(exponent) }
+
+pub Ratio is Shown {
+  fn text(self) -> Text {
+    if @denominator == Nat.from_u64(1) { "{@numerator}" } else { "{@numerator}/{@denominator}" }
+  }
+}
+
+pub fn Ratio.is_positive(self) -> Bool { @numerator.sign() > 0 }
+
+// Returns true if both the numerator's magnitude and the denominator are less than `bound`.
+pub fn Ratio.has_terms_below(self, bound: Nat) -> Bool {
+  @numerator.magnitude.compare(bound) < 0 and @denominator.compare(bound) < 0
+}
+
+// Canceling crosswise before multiplying leaves lowest terms, and is quick if either side is small.
+pub fn Ratio.times(self, other: Ratio) -> Ratio {
+  left = reduced(@numerator, other.denominator)
+  right = reduced(other.numerator, @denominator)
+  Ratio {
+    numerator: left.numerator.mul(right.numerator),
+    denominator: left.denominator.mul(right.denominator),
+  }
+}
+
+pub fn inverse(ratio: Positive) -> Positive {
+  Ratio { numerator: ratio.denominator.to_integer(), denominator: ratio.numerator.magnitude }
+}
+
+fn reduced(numerator: Integer, denominator: Nat) -> Ratio {
+  require not denominator.is_zero()
+
+  common = numerator.magnitude.gcd(denominator)
+  magnitude = divide_exactly(numerator.magnitude, common)
+  Ratio {
+    numerator: Integer.from_sign_and_magnitude(numerator.negative, magnitude),
+    denominator: divide_exactly(denominator, common),
+  }
+}
+
+fn divide_exactly(number: Nat, divisor: Nat) -> Nat {
+  division = number.div_rem(divisor) else panic("a common divisor isn't zero")
+  if not division.remainder.is_zero() { panic("a common divisor leaves no remainder") }
+  division.quotient
+}

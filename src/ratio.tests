@@ -1,0 +1,46 @@
+fn of(text: Str) -> Ratio { parse(text) else panic("that's a number") }
+
+test "whole numbers, fractions and decimals are read exactly, in lowest terms" {
+  (text, shown) = each(
+    ("64", "64"),
+    ("007", "7"),
+    ("6/4", "3/2"),
+    ("-6/3", "-2"),
+    ("0.568", "71/125"),
+    ("-1.50", "-3/2"),
+    ("-0", "0"),
+    ("0/7", "0"),
+    ("36893488147419103232/6", "18446744073709551616/3"),
+  )
+  expect "{of(text)}" == shown
+}
+
+test "anything else isn't a number" {
+  expect parse(each("", "-", "--1", "+1", " 1", "1/0", "1/", "/2", "1/-2", "1/2/3")) is none
+  expect parse(each("1.", ".5", "1.2.3", "1.5/2", "1.-5", "1e3", "1,5", "½")) is none
+}
+
+test "a term has at most 5,000 digits" {
+  (longest, too_long) = ("7".repeat(5000), "7".repeat(5001))
+  expect "{of("{longest}/2")}" == "{longest}/2"
+  expect parse(each(too_long, "1/{too_long}", "0.{longest}")) is none
+}
+
+type Denominator = u16 where it > 0
+
+// The same arithmetic in machine integers.
+fn plain_text(numerator: Int, denominator: Int) -> Text {
+  common = numerator.abs().gcd(denominator)
+  if denominator == common { return "{numerator / common}" }
+  "{numerator / common}/{denominator / common}"
+}
+
+test "a product is exact, and in lowest terms" (a: i16, b: Denominator, c: i16, d: Denominator) {
+  expect "{of("{a}/{b}").times(of("{c}/{d}"))}" == plain_text(Int(a) * c, Int(b) * d)
+}
+
+test "multiplying by a ratio's inverse undoes multiplying by it" (a: Int, b: u64, c: u64, d: u64) {
+  quantity = of("{a}/{b}1")
+  factor: Positive = of("{c}{d}1/{d}{b}1")
+  expect quantity.times(factor).times(inverse(factor)) == quantity
+}
