@@ -1,7 +1,9 @@
 // Values for other tests to work with.
 import time { Date }
+import server/store
 import ./history { Definition }
 import ./ratio { Ratio }
+import ./units { Unit, Units }
 
 pub fn date(text: Str) -> Date { Date.parse(text) else panic("that's a date") }
 
@@ -9,4 +11,11 @@ pub fn number(text: Str) -> Ratio { ratio.parse(text) else panic("that's a numbe
 
 pub fn definition(start: Str, factor: Str, unit: Str) -> Definition {
   Definition { start: date(start), factor: number(factor), unit }
+}
+
+// Units that have no definitions yet.
+pub fn undefined_units(ids: [Str]) -> Units {
+  var made: Units = store.Table()
+  for id in ids { made.insert(id, Unit { name: id, region: "Kent" }) }
+  made
 }

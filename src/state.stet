@@ -1,9 +1,9 @@
 // The stored data, and the rules that every change to it follows.
 import server/saved_state { Tx }
 import server/store
-import ./units { Unit }
+import ./units { Units }
 
-pub type State { pub units: store.Table<Text, Unit> = store.Table() }
+pub type State { pub units: Units = store.Table() }
 pub State is store.Tables
 
 pub const database = saved_state.Database<State>.new()

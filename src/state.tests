@@ -1,4 +1,5 @@
 // These break each rule in `State.rules` on purpose, which the routes never do.
+import ./units { Unit }
 
 // Returns whether the rules let `user_id` make this edit to a State that has a pint.
 fn is_allowed(user_id: Str, make_edit: fn(edit State)) -> Bool {

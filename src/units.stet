@@ -1,4 +1,6 @@
 // What a unit is.
+import server/store
+import ./history { History }
 
 // Names a unit in paths and in other units' definitions, as in "winchester-bushel".
 pub type UnitId = Text
@@ -8,7 +10,10 @@ pub type UnitId = Text
 pub type Label = Text
   where not it.is_blank() and it.char_count() <= 200, "must be 1 to 200 characters"
 
-pub data Unit { name: Label, region: Label }
+pub data Unit { name: Label, region: Label, history: History = History() }
+
+// Every unit, by its id.
+pub type Units = store.Table<Text, Unit>
 
 fn is_unit_id(text: Str) -> Bool {
   1 <= text.size <= 64

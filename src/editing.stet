@@ -1,0 +1,36 @@
+// Editors' changes to definitions. Call these in a change to the store, and let their failures end
+// it: an edit that makes a loop is found by making it, and only the rollback undoes it.
+import time { Date }
+import ./history { Definition, History, max_definitions }
+import ./loops
+import ./units { Unit, Units }
+
+pub type Refusal =
+  | no_such_unit
+  | no_such_definition
+  | unknown_reference
+  | too_many_definitions
+  | loops_on(Date)
+
+// Adds a definition to the unit `id`, or corrects the one that has the same start.
+pub fn define(edit units: Units, id: Str, definition: Definition) {
+  unit = units.get(id) else fail Refusal.no_such_unit
+  if not units.has(definition.unit) { fail Refusal.unknown_reference }
+  revised = unit.history.with_definition(definition)
+  if revised.definitions.size > max_definitions { fail Refusal.too_many_definitions }
+  put_without_loops(edit units, id, Unit { ..unit, history: revised })
+}
+
+// Removes a definition. That can make a loop too, since its predecessor then covers more days.
+pub fn withdraw(edit units: Units, id: Str, start: Date) {
+  unit = units.get(id) else fail Refusal.no_such_unit
+  if not unit.history.has_start(start) { fail Refusal.no_such_definition }
+  revised = unit.history.without_definition(start)
+  put_without_loops(edit units, id, Unit { ..unit, history: revised })
+}
+
+// There was no loop before, so any loop afterward goes through this unit.
+fn put_without_loops(edit units: Units, id: Str, take unit: Unit) {
+  units.put(id, unit)
+  if loops.first_loop(units, id) is some(day) { fail Refusal.loops_on(day) }
+}

@@ -1,0 +1,53 @@
+import ./samples { date, definition, undefined_units }
+
+fn three_units() -> Units { undefined_units(["a", "b", "c"]) }
+
+test "a unit can't be defined in itself, or in a unit that isn't stored" {
+  var units = three_units()
+  expect define(edit units, "z", definition("1700-01-01", "2", "a")) fails :no_such_unit
+  expect define(edit units, "a", definition("1700-01-01", "2", "z")) fails :unknown_reference
+  start = each("0000-01-01", "1700-01-01", "9999-12-31")
+  expect define(edit units, "a", definition(start, "1", "a")) fails Refusal.loops_on(date(start))
+}
+
+test "a loop is refused even if it only closes long after the new definition starts" {
+  var units = three_units()
+  define(edit units, "b", definition("1750-01-01", "2", "c"))
+  define(edit units, "c", definition("1900-06-01", "2", "a"))
+  expect define(edit units, "a", definition("1600-01-01", "2", "b")) fails Refusal.loops_on(
+    date("1900-06-01")
+  )
+}
+
+// a is defined in b until 1800, and from then on b is defined in a.
+fn units_that_trade_places() -> Units {
+  var units = three_units()
+  define(edit units, "a", definition("1700-01-01", "2", "b"))
+  define(edit units, "a", definition("1800-01-01", "3", "c"))
+  define(edit units, "b", definition("1800-01-01", "1/2", "a"))
+  units
+}
+
+test "two units may trade places, but not overlap by a day" {
+  var units = units_that_trade_places()
+  expect define(edit units, "b", definition("1799-12-31", "1/2", "a")) fails Refusal.loops_on(
+    date("1799-12-31")
+  )
+}
+
+test "a definition can't be withdrawn if its predecessor would then close a loop" {
+  var units = units_that_trade_places()
+  expect withdraw(edit units, "z", date("1800-01-01")) fails :no_such_unit
+  expect withdraw(edit units, "a", date("1800-01-02")) fails :no_such_definition
+  expect withdraw(edit units, "a", date("1800-01-01")) fails Refusal.loops_on(date("1800-01-01"))
+}
+
+test "a unit has at most 200 definitions, which can still be corrected" {
+  var units = three_units()
+  for year in 1601..=1800 {
+    define(edit units, "a", definition("{year}-01-01", "2", "b"))
+  }
+
+  expect define(edit units, "a", definition("1801-01-01", "2", "b")) fails :too_many_definitions
+  define(edit units, "a", definition("1800-01-01", "3", "b"))
+}
