@@ -2,6 +2,8 @@
 // NOTES.md lists the rules that must always hold.
 
 import cores
+import error
+import json
 import settings
 import system
 import server/auth
@@ -10,17 +12,27 @@ import server/http
 import server/members
 import server/saved_state
 import ./accounts
+import ./definition_routes
 import ./state { database }
 import ./unit_routes
 
 fn add_routes(edit router: http.Router<Text>) {
   accounts.add_routes(edit router)
   unit_routes.add_routes(edit router)
+  definition_routes.add_routes(edit router)
   router.health("/healthz", () => true)
 }
 
 fn sign_in(request: http.SignInRequest) -> auth.SignIn<Text> {
   members.identify_caller(request, database.members())
+}
+
+// Like `http.coded_errors`, but the values that come with an error's sentence are fields too.
+fn error_response(request: http.Request, failure: error.Error) -> http.Response {
+  (message, values) = failure.sentence() else return http.coded_errors(request, failure)
+  var body = json.object().put("error", failure.client_code()).put("message", message)
+  for (name, value) in values { body = body.put(name, value) }
+  http.json(failure.status, body.finish())
 }
 
 fn main() {
@@ -30,7 +42,7 @@ fn main() {
   http_config = http.Config {
     max_body: 65_536,
     staff_role: accounts.admin_role,
-    logged_params: ["id"],
+    logged_params: ["id", "start"],
   }
 
   // Check the settings first, since opening the data may upgrade it, and that can't be undone.
@@ -43,7 +55,7 @@ fn main() {
         port,
         http_config,
         sign_in,
-        http.coded_errors,
+        error_response,
         add_routes,
         store: database.upkeep(),
       )

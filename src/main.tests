@@ -1,5 +1,6 @@
 // These run the real server on a simulated network, disk and clock.
 import json
+import tasks
 import server/scenarios { Reply, TestClient, anonymous, as_user, power_loss, start }
 
 with scenarios
@@ -18,6 +19,20 @@ fn log_in(name: Str) -> TestClient {
 
 fn add_unit(editor: TestClient, id: Str) -> Reply {
   editor.post("/units", json.object().put("id", id).put("name", id).put("region", "Kent").finish())
+}
+
+fn define(editor: TestClient, id: Str, start_day: Str, factor: Str, unit: Str) -> Reply {
+  body = json.object().put("factor", factor).put("unit", unit).finish()
+  editor.put("/units/{id}/definitions/{start_day}", body)
+}
+
+// A bushel was 64 pints until 1826, and 8 gallons from then. The pint was fixed in litres in 1800.
+fn add_measures(editor: TestClient) {
+  for id in ["bushel", "gallon", "pint", "litre"] { expect add_unit(editor, id).status() == 201 }
+  expect define(editor, "bushel", "1826-01-01", "8", "gallon").status() == 200
+  expect define(editor, "bushel", "1696-03-25", "64", "pint").status() == 200
+  expect define(editor, "gallon", "1826-01-01", "4.54609", "litre").status() == 200
+  expect define(editor, "pint", "1800-01-01", "11/20", "litre").status() == 200
 }
 
 test "a unit outlasts a power failure, and its id can't be used again" {
@@ -102,5 +117,57 @@ test "an editor changes their password and logs out" {
 
     expect after.post("/logout", "").status() == 204
     expect add_unit(after, "bushel").status() == 401
+  })
+}
+
+test "editors add, correct and withdraw definitions, in any order" {
+  with_server(() => {
+    editor = log_in("admin")
+    add_measures(editor)
+    corrected = define(editor, "bushel", "1696-03-25", "125/2", "pint")
+    expect corrected.json_at("definitions.0")
+      == `{"start":"1696-03-25","until":"1826-01-01","factor":"125/2","unit":"pint"}`
+    expect corrected.json_at("definitions.1")
+      == `{"start":"1826-01-01","until":null,"factor":"8","unit":"gallon"}`
+
+    expect editor.delete("/units/bushel/definitions/1826-01-01").status() == 204
+    expect editor.delete("/units/bushel/definitions/1826-01-01").status() == 404
+    expect editor.put("/units/bushel", `{"name":"Bushel","region":"Kent"}`).status() == 200
+    power_loss()
+    start([])
+    expect anonymous().get("/units/bushel/definitions").json_at("definitions")
+      == `[{"start":"1696-03-25","until":null,"factor":"125/2","unit":"pint"}]`
+  })
+}
+
+test "a refused definition says why, and changes nothing" {
+  with_server(() => {
+    editor = log_in("admin")
+    add_measures(editor)
+    expect define(anonymous(), "litre", "1700-01-01", "2", "pint").status() == 401
+    expect anonymous().delete("/units/pint/definitions/1800-01-01").status() == 401
+    expect define(editor, "peck", "1700-01-01", "2", "pint").status() == 404
+    expect define(editor, "litre", "1700-02-29", "2", "pint").status() == 404
+    expect define(editor, "litre", "1700-01-01", "2", "peck").text_at("error") == "unknown_unit"
+    for factor in ["0", "-2", "1/0", "two", "1" + "0".repeat(40)] {
+      expect define(editor, "litre", "1700-01-01", factor, "pint").text_at("field") == "factor"
+    }
+
+    looping = define(editor, "litre", "1700-01-01", "1/36", "bushel")
+    expect looping.status() == 409 and looping.text_at("error") == "loop"
+    expect looping.text_at("date") == "1800-01-01"
+    expect anonymous().get("/units/litre/definitions").int_at("definitions.size") == 0
+  })
+}
+
+test "when three editors each add one link of a loop at once, just one is refused" {
+  with_server(() => {
+    editor = log_in("admin")
+    for i in 0..3 { _ = add_unit(editor, "u{i}") }
+    statuses = simulate(only: [], () => tasks.map_index(3, i => {
+      define(editor, "u{i}", "170{i}-01-01", "2", "u{(i + 1) % 3}").status()
+    }))
+
+    expect statuses.sorted() == [200, 200, 409]
   })
 }

@@ -17,5 +17,16 @@ pub State is saved_state.Stored {
     // Every member is an editor, and `user_id` is empty in a change that no member made.
     by_an_editor = units.all_changes(before.units, (_, _, _) => tx.user_id != "")
     tx.guard_rule("only editors change units", by_an_editor)
+
+    // With the next rule, this means that a chain only has stored units.
+    none_removed = units.all_changes(before.units, (_, _, unit) => unit is not none)
+    tx.guard_rule("no unit is removed", none_removed)
+
+    references_exist = units.all_new_values(
+      before.units,
+      unit => unit.history,
+      history => history.definitions.all(definition => units.has(definition.unit)),
+    )
+    tx.guard_rule("a definition refers to a stored unit", references_exist)
   }
 }

@@ -1,4 +1,5 @@
 // These break each rule in `State.rules` on purpose, which the routes never do.
+import ./samples { definition }
 import ./units { Unit }
 
 // Returns whether the rules let `user_id` make this edit to a State that has a pint.
@@ -18,4 +19,22 @@ fn add_unit(edit state: State, id: Str) {
 test "only editors change units" {
   expect is_allowed("ann", state => add_unit(edit state, "bushel"))
   expect not is_allowed("", state => add_unit(edit state, "bushel"))
+}
+
+test "no unit is removed" {
+  expect not is_allowed("ann", state => state.units.remove("pint"))
+}
+
+fn define_pint(edit state: State, in_unit: Str) {
+  _ = state.units.update("pint", pint => {
+    pint.history = pint.history.with_definition(definition("1826-01-01", "0.568", in_unit))
+  })
+}
+
+test "a definition refers to a stored unit" {
+  expect not is_allowed("ann", state => define_pint(edit state, "litre"))
+  expect is_allowed("ann", state => {
+    add_unit(edit state, "litre")
+    define_pint(edit state, "litre")
+  })
 }

@@ -1,0 +1,86 @@
+// The routes for a unit's dated definitions.
+import error
+import json { Json }
+import time { Date }
+import server/http { Anyone, Request, Response, SignedIn }
+import server/verbs { Verbs }
+import ./editing { Refusal }
+import ./history { Definition, Factor, History, max_definitions }
+import ./ratio
+import ./state { database, State }
+import ./units { UnitId }
+
+pub fn add_routes(edit router: http.Router<Text>) {
+  router.read("GET /units/:id/definitions", list)
+  router.write("PUT /units/:id/definitions/:start", define)
+  router.write("DELETE /units/:id/definitions/:start", withdraw)
+}
+
+// `until` is the first day that the definition doesn't cover.
+data DefinitionView { start: Date, until: Date?, factor: Text, unit: Text }
+DefinitionView is Json { writes_null = true }
+
+data HistoryView is Json { definitions: List<DefinitionView> }
+
+fn history_view(state: State, id: Str) -> HistoryView {
+  history = error.found(state.units.get(id)).history
+  definitions = history.definitions.map(definition => DefinitionView {
+    start: definition.start,
+    until: history.next_start(definition.start),
+    factor: "{definition.factor}",
+    unit: definition.unit,
+  })
+
+  HistoryView { definitions }
+}
+
+fn list(_: Anyone, id: Str) -> HistoryView { history_view(database.state(), id) }
+
+data NewDefinition is Json { factor: Text, unit: UnitId }
+
+fn define(
+  editor: SignedIn<Text>,
+  request: Request,
+  id: Str,
+  start: Date,
+  new: NewDefinition,
+) -> Response {
+  factor = error.check_field(
+    "factor",
+    parse_factor(new.factor),
+    "must be a positive number, such as 64, 7/2 or 0.568, whose terms have at most 40 digits",
+  )
+
+  database.write(request, editor, (state, _) => {
+    definition = Definition { start, factor, unit: new.unit }
+    editing.define(edit state.units, id, definition) catch refusal { fail to_error(refusal) }
+    http.json_of(200, history_view(state, id))
+  })
+}
+
+fn parse_factor(text: Str) -> Factor? { Factor.of(try ratio.parse(text)) }
+
+fn withdraw(editor: SignedIn<Text>, request: Request, id: Str, start: Date) -> Response {
+  database.write(request, editor, (state, _) => {
+    editing.withdraw(edit state.units, id, start) catch refusal { fail to_error(refusal) }
+    http.empty(204)
+  })
+}
+
+fn to_error(refusal: Refusal) -> error.Error {
+  match refusal {
+    :no_such_unit => error.not_found("No unit has that id.")
+    :no_such_definition => error.not_found("No definition starts on that day.")
+    :unknown_reference =>
+      error.with_field(error.new(422, "No unit has that id.", code: "unknown_unit"), "unit")
+    :too_many_definitions => error.conflict(
+      "A unit can have at most {max_definitions} definitions.",
+      code: "too_many_definitions",
+    )
+    :loops_on(day) => error.with_sentence(
+      error.conflict(code: "loop"),
+      "The unit's chain of definitions would loop back to it.",
+      [("date", "{day}")],
+    )
+  }
+}
