@@ -12,6 +12,7 @@ import server/http
 import server/members
 import server/saved_state
 import ./accounts
+import ./conversion
 import ./definition_routes
 import ./state { database }
 import ./unit_routes
@@ -20,6 +21,7 @@ fn add_routes(edit router: http.Router<Text>) {
   accounts.add_routes(edit router)
   unit_routes.add_routes(edit router)
   definition_routes.add_routes(edit router)
+  conversion.add_routes(edit router)
   router.health("/healthz", () => true)
 }
 

@@ -26,6 +26,10 @@ fn define(editor: TestClient, id: Str, start_day: Str, factor: Str, unit: Str) -
   editor.put("/units/{id}/definitions/{start_day}", body)
 }
 
+fn convert(quantity: Str, from: Str, to: Str, day: Str) -> Reply {
+  anonymous().get("/convert?quantity={quantity}&from={from}&to={to}&date={day}")
+}
+
 // A bushel was 64 pints until 1826, and 8 gallons from then. The pint was fixed in litres in 1800.
 fn add_measures(editor: TestClient) {
   for id in ["bushel", "gallon", "pint", "litre"] { expect add_unit(editor, id).status() == 201 }
@@ -169,5 +173,44 @@ test "when three editors each add one link of a loop at once, just one is refuse
     }))
 
     expect statuses.sorted() == [200, 200, 409]
+  })
+}
+
+test "anyone converts a quantity as it stood on a day, and back again" {
+  with_server(() => {
+    add_measures(log_in("admin"))
+    converted = convert("2.5", "bushel", "litre", "1825-12-31")
+    expect converted.text_at("quantity") == "88" and converted.text_at("factor") == "176/5"
+    expect converted.text_at("unit") == "litre" and converted.text_at("date") == "1825-12-31"
+    expect convert("1", "bushel", "litre", "1826-01-01").text_at("quantity") == "454609/12500"
+
+    for quantity in ["0", "1", "-22/7", "123456789012345678901234567890/11"] {
+      pints = convert(quantity, "bushel", "pint", "1900-01-01").text_at("quantity")
+      expect convert(pints, "pint", "bushel", "1900-01-01").text_at("quantity") == quantity
+    }
+  })
+}
+
+test "a conversion that can't be made says why" {
+  with_server(() => {
+    add_measures(log_in("admin"))
+    expect convert("1", "bushel", "litre", "1799-12-31").text_at("error") == "unrelated"
+    expect convert("1", "peck", "litre", "1900-01-01").status() == 404
+    expect convert("1", "litre", "peck", "1900-01-01").status() == 404
+    expect convert("1/0", "bushel", "litre", "1900-01-01").text_at("field") == "quantity"
+    expect convert("1", "bushel", "litre", "1900-02-29").text_at("field") == "date"
+    expect anonymous().get("/convert?quantity=1&from=pint&to=pint").text_at("field") == "date"
+  })
+}
+
+test "no result is too large to convert back" {
+  with_server(() => {
+    add_measures(log_in("admin"))
+    largest = "1" + "0".repeat(4998)
+    pints = convert(largest, "bushel", "pint", "1700-01-01").text_at("quantity")
+    expect pints.size == 5000
+    expect convert(pints, "pint", "bushel", "1700-01-01").text_at("quantity") == largest
+    expect convert("{largest}0", "bushel", "pint", "1700-01-01").text_at("error") == "too_large"
+    expect convert("1/{largest}0", "pint", "bushel", "1700-01-01").text_at("error") == "too_large"
   })
 }
