@@ -1,4 +1,5 @@
 // Finds the definitions that connect two units on a day, and the factor that they come to.
+import json { Json }
 import time { Date }
 import ./history { Factor }
 import ./ratio { Positive }
@@ -7,11 +8,11 @@ import ./units { Units }
 // With `max_factor_digits`, this keeps a derived factor's terms within `ratio.max_digits`.
 pub const max_steps = 100
 
-// One of `unit` is `factor` of the next unit in its chain.
-pub data Step { unit: Text, factor: Factor }
+// One of `unit` is `factor` of the next unit in its chain. `revision` is that of its history.
+pub data Step { unit: Text, revision: Int, factor: Factor }
 
 // The chains from two units, each as far as the first unit that they share.
-pub data Connection { from: List<Step>, to: List<Step> }
+pub data Connection is Json { from: List<Step>, to: List<Step> }
 
 pub type NoConnection = no_such_unit | unrelated | too_far
 
@@ -55,7 +56,7 @@ fn chain_from(units: Units, id: Str, day: Date) -> Chain {
 fn step_from(units: Units, id: Str, day: Date) -> (Step, Text)? {
   found = units.read<(Step, Text)?>(id, unit => {
     definition = try unit.history.in_force(day)
-    (Step { unit: id, factor: definition.factor }, definition.unit)
+    (Step { unit: id, revision: unit.history.revision, factor: definition.factor }, definition.unit)
   })
 
   found else panic("a chain only has stored units")

@@ -5,6 +5,7 @@ import time { Date }
 import server/http { Anyone, Request }
 import server/verbs { Verbs }
 import ./chains { NoConnection, max_steps }
+import ./factors
 import ./ratio { Positive, Ratio }
 import ./state { database }
 
@@ -21,7 +22,7 @@ fn parse_quantity(text: Str) -> Quantity? { Quantity.of(try ratio.parse(text)) }
 fn scale(quantity: Quantity, factor: Positive) -> Quantity? { Quantity.of(quantity.times(factor)) }
 
 data Wanted is http.Query { quantity: Text, from: Text, to: Text, date: Date }
-data Converted is Json { quantity: Text, unit: Text, date: Date, factor: Text }
+data Converted is Json { quantity: Text, unit: Text, date: Date, factor: Text, derived_at: Moment }
 
 fn convert(_: Anyone, request: Request, wanted: Wanted) -> Converted {
   quantity = error.check_field(
@@ -36,13 +37,19 @@ fn convert(_: Anyone, request: Request, wanted: Wanted) -> Converted {
     }
   })
 
-  factor = connection.factor()
-  converted = scale(quantity, factor) else fail error.new(
+  derived = factors.derive(connection)
+  converted = scale(quantity, derived.factor) else fail error.new(
     422,
     "The result would have a term of over 5,000 digits.",
     code: "too_large",
   )
-  Converted { quantity: "{converted}", unit: wanted.to, date: wanted.date, factor: "{factor}" }
+  Converted {
+    quantity: "{converted}",
+    unit: wanted.to,
+    date: wanted.date,
+    factor: "{derived.factor}",
+    derived_at: derived.at,
+  }
 }
 
 fn to_error(reason: NoConnection) -> error.Error {

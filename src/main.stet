@@ -14,6 +14,7 @@ import server/saved_state
 import ./accounts
 import ./conversion
 import ./definition_routes
+import ./factors
 import ./state { database }
 import ./unit_routes
 
@@ -49,7 +50,7 @@ fn main() {
 
   // Check the settings first, since opening the data may upgrade it, and that can't be undone.
   http_config.validate(host)
-  with saved_state.Store = database.open() {
+  with saved_state.Store = database.open(), settings.Given = settings.give(factors.new_cache()) {
     members.add_admin_from_env("ADMIN_NAME", "ADMIN_PASSWORD", database, accounts.admin_role)
     cores.each(config.core_count(port), _ => {
       http.serve(

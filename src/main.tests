@@ -1,7 +1,7 @@
 // These run the real server on a simulated network, disk and clock.
 import json
 import tasks
-import server/scenarios { Reply, TestClient, anonymous, as_user, power_loss, start }
+import server/scenarios { Reply, TestClient, anonymous, as_user, power_loss, start, wait }
 
 with scenarios
 
@@ -212,5 +212,68 @@ test "no result is too large to convert back" {
     expect convert(pints, "pint", "bushel", "1700-01-01").text_at("quantity") == largest
     expect convert("{largest}0", "bushel", "pint", "1700-01-01").text_at("error") == "too_large"
     expect convert("1/{largest}0", "pint", "bushel", "1700-01-01").text_at("error") == "too_large"
+  })
+}
+
+// Returns when the factor from bushels to litres in 1810 was worked out. It goes by way of the
+// pint.
+fn bushel_derived_at() -> Text {
+  wait(1m)
+  convert("1", "bushel", "litre", "1810-01-01").text_at("derived_at")
+}
+
+test "a factor is remembered, for other quantities and days, and through unrelated edits" {
+  with_server(() => {
+    editor = log_in("admin")
+    add_measures(editor)
+    first = bushel_derived_at()
+    expect define(editor, "gallon", "1826-01-01", "9/2", "litre").status() == 200
+    expect define(editor, "pint", "1800-01-01", "1", "bushel").status() == 409
+    expect bushel_derived_at() == first
+    expect convert("7", "bushel", "litre", "1825-12-31").text_at("derived_at") == first
+  })
+}
+
+test "a factor is never served again once a unit that it depends on is redefined" {
+  with_server(() => {
+    editor = log_in("admin")
+    add_measures(editor)
+    var seen = Set.of([bushel_derived_at()])
+
+    // Only the first of these gives the factor a new value, and the second gives the old one back.
+    for (id, start_day, factor, unit, expected) in [
+      ("pint", "1800-01-01", "1/2", "litre", "32"),
+      ("pint", "1800-01-01", "11/20", "litre", "176/5"),
+      ("pint", "1900-01-01", "3", "litre", "176/5"),
+      ("bushel", "1826-01-01", "9", "gallon", "176/5"),
+    ] {
+      expect define(editor, id, start_day, factor, unit).status() == 200
+      seen.add(bushel_derived_at())
+      expect convert("1", "bushel", "litre", "1810-01-01").text_at("factor") == expected
+    }
+
+    expect editor.delete("/units/pint/definitions/1900-01-01").status() == 204
+    seen.add(bushel_derived_at())
+    expect seen.size == 6
+
+    expect editor.delete("/units/pint/definitions/1800-01-01").status() == 204
+    expect convert("1", "bushel", "litre", "1810-01-01").text_at("error") == "unrelated"
+  })
+}
+
+test "conversions that race with a correction don't bring the old factor back" {
+  with_server(() => {
+    editor = log_in("admin")
+    add_measures(editor)
+    seen = simulate(only: [], () => tasks.map_index(4, i => {
+      if i == 0 {
+        expect define(editor, "pint", "1800-01-01", "1/2", "litre").status() == 200
+      }
+
+      convert("1", "bushel", "litre", "1810-01-01").text_at("factor")
+    }))
+
+    expect seen[0] == "32" and seen.all(factor => factor == "32" or factor == "176/5")
+    expect convert("1", "bushel", "litre", "1810-01-01").text_at("factor") == "32"
   })
 }

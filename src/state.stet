@@ -28,5 +28,13 @@ pub State is saved_state.Stored {
       history => history.definitions.all(definition => units.has(definition.unit)),
     )
     tx.guard_rule("a definition refers to a stored unit", references_exist)
+
+    // Derived factors are remembered by their units' revisions, so one must never be used again.
+    revised = units.all_changes(before.units, (_, was, now) => match (was, now) {
+      (some(a), some(b)) => a.history == b.history or a.history.revision < b.history.revision
+      else => true
+    })
+
+    tx.guard_rule("a redefined unit gets a higher revision", revised)
   }
 }

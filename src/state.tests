@@ -38,3 +38,13 @@ test "a definition refers to a stored unit" {
     define_pint(edit state, "litre")
   })
 }
+
+test "a redefined unit gets a higher revision" {
+  var before = State {}, tx = saved_state.fake_tx("ann", Moment.epoch())
+  for id in ["pint", "litre", "gill"] { add_unit(edit before, id) }
+  var after = copy before
+  define_pint(edit before, "litre")
+  define_pint(edit after, "gill")
+  saved_state.run_rules(before, after, edit tx)
+  expect tx.broken_rule?.text() == "a redefined unit gets a higher revision"
+}

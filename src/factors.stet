@@ -1,0 +1,28 @@
+// Remembers derived factors.
+//
+// An entry's key is the whole Connection, which has the revision of each unit that the factor
+// depends on. Redefining one of those units changes the key, so the old entry can't be found again,
+// even if a slow request only adds it afterward. It's evicted when its room is needed.
+import json { Json }
+import settings { Given }
+import server/cached
+import ./chains { Connection }
+import ./ratio { Positive }
+
+pub data Derived is Json { factor: Positive, at: Moment }
+
+pub type Deriver {}
+
+pub Deriver is cached.Source {
+  name = "derived_factors"
+  ttl = 24h
+  fn answer(self, connection: Connection) -> Derived {
+    Derived { factor: connection.factor(), at: Clock.now() }
+  }
+}
+
+pub type Cache = cached.Cache<Deriver>
+
+pub fn new_cache() -> Cache { cached.new(Deriver {}) }
+
+pub fn derive(connection: Connection) -> Derived { Given<Cache>.get().ask(connection) }
