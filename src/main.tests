@@ -1,4 +1,5 @@
 // These run the real server on a simulated network, disk and clock.
+import csv
 import json
 import tasks
 import server/scenarios { Reply, TestClient, anonymous, as_user, power_loss, start, wait }
@@ -275,5 +276,43 @@ test "conversions that race with a correction don't bring the old factor back" {
 
     expect seen[0] == "32" and seen.all(factor => factor == "32" or factor == "176/5")
     expect convert("1", "bushel", "litre", "1810-01-01").text_at("factor") == "32"
+  })
+}
+
+const sheet_header = "\u{feff}id,unit_name,region,start,until,numerator,denominator,unit\r\n"
+
+test "anyone exports a unit's history as a sheet" {
+  with_server(() => {
+    add_measures(log_in("admin"))
+    sheet = anonymous().get("/units/bushel/definitions.csv")
+    expect sheet.header("content-type") == "text/csv; charset=utf-8"
+    expect sheet.header("content-disposition").contains("bushel.csv")
+    expect sheet.body
+      == sheet_header
+        + "bushel,bushel,Kent,1696-03-25,1826-01-01,64,1,pint\r\n"
+        + "bushel,bushel,Kent,1826-01-01,,8,1,gallon\r\n"
+
+    expect anonymous().get("/units/litre/definitions.csv").body == sheet_header
+    expect anonymous().get("/units/peck/definitions.csv").status() == 404
+  })
+}
+
+test "a spreadsheet won't run a name as a formula, or round a long factor" {
+  with_server(() => {
+    editor = log_in("admin")
+    add_measures(editor)
+    _ = editor.put("/units/pint", `{"name":"=1+1","region":"Liège, \"old\" town"}`)
+    _ = define(editor, "pint", "1800-01-01", "1234567890123456789/2", "litre")
+    sheet = anonymous().get("/units/pint/definitions.csv")
+    expect csv.rows(sheet.body, ',')[1] == [
+      "pint",
+      "'=1+1",
+      `Liège, "old" town`,
+      "1800-01-01",
+      "",
+      "'1234567890123456789",
+      "2",
+      "litre",
+    ]
   })
 }
