@@ -4,6 +4,8 @@ import json
 import tasks
 import server/scenarios { Reply, TestClient, anonymous, as_user, power_loss, start, wait }
 
+import ./model { Edit, Model, Name }
+
 with scenarios
 
 fn with_server(scene: fn()) {
@@ -314,5 +316,41 @@ test "a spreadsheet won't run a name as a formula, or round a long factor" {
       "2",
       "litre",
     ]
+  })
+}
+
+fn send_edit(editor: TestClient, change: Edit) -> Reply {
+  match change {
+    :define(entry) => {
+      factor = "{entry.numerator}/{entry.denominator}"
+      define(editor, entry.unit.name, "1700-01-0{entry.start}", factor, entry.of.name)
+    }
+    :withdraw(unit, day) => editor.delete("/units/{unit}/definitions/1700-01-0{day}")
+  }
+}
+
+fn expect_same_factors(expected: Model, from: Name) {
+  for to in Name.all {
+    for day in 1..=5 {
+      reply = convert("1", from.name, to.name, "1700-01-0{day}")
+      match expected.factor(from, to, day) {
+        some(factor) => expect reply.text_at("quantity") == factor
+        none => expect reply.text_at("error") == "unrelated"
+      }
+    }
+  }
+}
+
+// The conversions after each edit also fill the cache, so a stale factor would show after the next.
+test "edits and conversions agree with a plain model" (edits: [Edit; 12], watched: Name) {
+  set_time_limit(5m)
+  with_server(() => {
+    editor = log_in("admin")
+    for name in Name.all { _ = add_unit(editor, name.name) }
+    var expected = Model {}
+    for change in edits {
+      expect send_edit(editor, change).status() == expected.apply(change)
+      expect_same_factors(expected, watched)
+    }
   })
 }
