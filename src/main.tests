@@ -2,6 +2,8 @@
 import csv
 import json
 import tasks
+import server/access_test { Customer }
+import server/request_search
 import server/scenarios { Reply, TestClient, anonymous, as_user, power_loss, start, wait }
 
 import ./model { Edit, Model, Name }
@@ -353,4 +355,59 @@ test "edits and conversions agree with a plain model" (edits: [Edit; 12], watche
       expect_same_factors(expected, watched)
     }
   })
+}
+
+fn add_gill_definition(editor: TestClient, i: Int) -> Reply {
+  define(editor, "gill", "170{i}-01-01", "1/{i + 2}", "pint")
+}
+
+// This runs many times, with a crash, a power loss, a full disk or a failed sync at each step.
+test "whatever fails, an acknowledged definition is kept, and conversions follow what was kept" {
+  with_server(() => {
+    editor = log_in("admin")
+    for id in ["gill", "pint"] { _ = add_unit(editor, id) }
+    _ = define(editor, "gill", "1600-01-01", "1", "pint")
+    expect convert("1", "gill", "pint", "1800-01-01").text_at("quantity") == "1"
+    replies = simulate(() => tasks.map_index(3, i => add_gill_definition(editor, i)))
+
+    saved = anonymous().get("/units/gill/definitions")
+    for i, reply in replies {
+      if reply.end is :status(200) { expect saved.contains("170{i}-01-01") }
+    }
+
+    latest = saved.text_at("definitions.{saved.int_at("definitions.size") - 1}.factor")
+    expect convert("1", "gill", "pint", "1800-01-01").text_at("quantity") == latest
+
+    // An editor who got no reply sends the definition again.
+    for i in 0..3 { expect add_gill_definition(editor, i).status() == 200 }
+    expect anonymous().get("/units/gill/definitions").int_at("definitions.size") == 4
+  })
+}
+
+// Makes an editor, and sends one request that works to each route that's hard to guess one for.
+fn set_up_editor(name: Str) -> Customer {
+  admin = log_in("admin")
+  _ = admin.post("/editors", credentials(name))
+  spare_id = admin.post("/editors", credentials("{name}-spare")).text_at("id")
+  editor = log_in(name)
+  (pint, gill) = ("{name}-pint", "{name}-gill")
+  for id in [pint, gill] { _ = add_unit(editor, id) }
+  for start_day in ["1700-01-01", "1800-01-01"] { _ = define(editor, gill, start_day, "1/4", pint) }
+  _ = editor.delete("/units/{gill}/definitions/1800-01-01")
+  _ = editor.get("/convert?quantity=1&from={gill}&to={pint}&date=1750-01-01")
+  change =
+    json.object().put("old_password", "{name}-spare password").put("password", "a new secret")
+  _ = log_in("{name}-spare").post("/password", change.finish())
+  _ = admin.delete("/editors/{spare_id}")
+  Customer { people: [editor], staff: [admin], staff_only: ["/editors/*"] }
+}
+
+// Editors share all of the units, so this only tests the admin's routes and forged credentials.
+test "each route refuses those who may not use it" {
+  set_time_limit(5m)
+  access_test.run(with_server, set_up_editor, [:shared("/units/*"), :shared("/convert")])
+}
+
+test "no sequence of requests breaks a rule, panics or gets a 500" (seed: request_search.Seed) {
+  request_search.run(with_server, seed, set_up_editor)
 }
