@@ -27,6 +27,12 @@ pub fn History.in_force(self, day: Date) -> read Definition? {
 // The first day after `day` on which a definition starts. The one in force on `day` ends there.
 pub fn History.next_start(self, day: Date) -> Date? { @definitions.get(@count_started(day))?.start }
 
+// The first day after `day` on which the unit comes to be defined in a different unit.
+pub fn History.next_relink(self, day: Date) -> Date? {
+  unit = @in_force(day)?.unit
+  @definitions[@count_started(day)..].first_where(later => later.unit != unit)?.start
+}
+
 pub fn History.has_start(self, day: Date) -> Bool { @in_force(day)?.start == day }
 
 // Adds a definition, or replaces the one that has the same start.

@@ -21,6 +21,13 @@ test "a definition covers its start, and the days up to but not including its su
   expect history.next_start(date(day)) == next_start.map(text => date(text))
 }
 
+test "a definition that only changes the factor doesn't relink the unit" {
+  history = bushel().with_definition(definition("1750-01-01", "62", "pint"))
+  expect history.next_relink(date("1600-01-01")) == date("1696-03-25")
+  expect history.next_relink(date("1700-01-01")) == date("1826-01-01")
+  expect history.next_relink(date("1826-01-01")) is none
+}
+
 test "an empty history has nothing in force" (day: Date) {
   history = History()
   expect history.in_force(day) is none and history.next_start(day) is none

@@ -5,7 +5,7 @@ import ./units { Units }
 const first_day = Date { year: 0, month: 1, day: 1 }
 
 // Returns the first day on which the chain from `origin` leads back to it. A chain only changes
-// when one of its units gets a new definition, so this goes from one such day to the next.
+// when one of its units comes to be defined in another, so this goes from one such day to the next.
 //
 // There mustn't be a loop that leaves out `origin`, or this would follow it for ever.
 pub fn first_loop(units: Units, origin: Str) -> Date? {
@@ -29,12 +29,12 @@ fn follow_chain(units: Units, origin: Str, day: Date) -> Outcome {
   }
 }
 
-// The unit that another is defined in, if any, and the day on which that may change.
+// The unit that another is defined in, if any, and the day on which that changes.
 data Link { unit: Text?, until: Date? }
 
 fn link_from(units: Units, id: Str, day: Date) -> Link {
   link = units.read(id, unit => {
-    Link { unit: unit.history.in_force(day)?.unit, until: unit.history.next_start(day) }
+    Link { unit: unit.history.in_force(day)?.unit, until: unit.history.next_relink(day) }
   })
 
   link else panic("a chain only has stored units")

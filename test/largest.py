@@ -62,7 +62,7 @@ def random_fraction(digits):
 
 
 def start_of(step, number):
-    """No two definitions start on one day, which makes the most work for the search for loops."""
+    """No two definitions start on one day."""
     return date(1600, 1, 1) + timedelta(days=number * STEPS + step)
 
 
