@@ -20,15 +20,41 @@ pub History is store.Row, Equal
 
 pub fn History.new() -> History { History {} }
 
+// Whether the definition at position `i` covers `day`, in SPEC.md's words.
+spec fn History.covers(self, i: Int, day: Date) -> Bool {
+  0 <= i < @definitions.size
+    and @definitions[i].start <= day
+    and (i + 1 == @definitions.size or day < @definitions[i + 1].start)
+}
+
 pub fn History.in_force(self, day: Date) -> read Definition? {
+  claim every i in 0..@definitions.size { if @covers(i, day) { result == @definitions[i] } }
+  claim if result is not none { any i in 0..@definitions.size { @covers(i, day) } }
+  claim (result is none) == every definition in @definitions { day < definition.start }
+
+  // No day is converted by a definition that had yet to start, or had been superseded.
+  claim if result is some(used) {
+    used.start <= day and every other in @definitions { not (used.start < other.start <= day) }
+  }
+
   @definitions.get(@count_started(day) - 1)
 }
 
 // The first day after `day` on which a definition starts. The one in force on `day` ends there.
 pub fn History.next_start(self, day: Date) -> Date? { @definitions.get(@count_started(day))?.start }
 
+// Whether `day` is from `start` up to but not including `end`, where none stands for never.
+pub spec fn is_within(day: Date, start: Date, end: Date?) -> Bool {
+  start <= day and if end is some(last) { day < last }
+}
+
 // The first day after `day` on which the unit comes to be defined in a different unit.
 pub fn History.next_relink(self, day: Date) -> Date? {
+  claim if result is some(next) { day < next }
+  claim every later: Date {
+    if is_within(later, day, result) { @in_force(later)?.unit == @in_force(day)?.unit }
+  }
+
   unit = @in_force(day)?.unit
   @definitions[@count_started(day)..].first_where(later => later.unit != unit)?.start
 }
@@ -37,6 +63,10 @@ pub fn History.has_start(self, day: Date) -> Bool { @in_force(day)?.start == day
 
 // Adds a definition, or replaces the one that has the same start.
 pub fn History.with_definition(self, take definition: Definition) -> History {
+  claim result.definitions.has(definition) and result.revision > @revision
+  claim every other in @definitions { if other.start != definition.start { result.definitions.has(other) } }
+  claim every kept in result.definitions { kept == definition or @definitions.has(kept) }
+
   earlier = @definitions.filter(each => each.start < definition.start)
   later = @definitions.filter(each => each.start > definition.start)
   History { definitions: earlier + [definition] + later, revision: @revision + 1 }
@@ -44,9 +74,16 @@ pub fn History.with_definition(self, take definition: Definition) -> History {
 
 // Removes the definition that has this start, so that its predecessor covers its days too.
 pub fn History.without_definition(self, start: Date) -> History {
+  claim result.revision > @revision
+  claim every other in @definitions { if other.start != start { result.definitions.has(other) } }
+  claim every kept in result.definitions { kept.start != start and @definitions.has(kept) }
+
   History { definitions: @definitions.filter(each => each.start != start), revision: @revision + 1 }
 }
 
 fn History.count_started(self, day: Date) -> Int {
+  claim 0 <= result <= @definitions.size
+  claim every i in 0..@definitions.size { (i < result) == (@definitions[i].start <= day) }
+
   @definitions.partition_point(definition => definition.start <= day)
 }
