@@ -2,7 +2,7 @@
 // it: an edit that makes a loop is found by making it, and only the rollback undoes it.
 import time { Date }
 import ./history { Definition, History, max_definitions }
-import ./loops
+import ./loops { has_no_loops }
 import ./units { Unit, Units }
 
 pub type Refusal =
@@ -14,6 +14,8 @@ pub type Refusal =
 
 // Adds a definition to the unit `id`, or corrects the one that has the same start.
 pub fn define(edit units: Units, id: Str, definition: Definition) {
+  claim if succeeds and has_no_loops(old units) { has_no_loops(units) }
+
   unit = units.get(id) else fail Refusal.no_such_unit
   if not units.has(definition.unit) { fail Refusal.unknown_reference }
   revised = unit.history.with_definition(definition)
@@ -23,6 +25,8 @@ pub fn define(edit units: Units, id: Str, definition: Definition) {
 
 // Removes a definition. That can make a loop too, since its predecessor then covers more days.
 pub fn withdraw(edit units: Units, id: Str, start: Date) {
+  claim if succeeds and has_no_loops(old units) { has_no_loops(units) }
+
   unit = units.get(id) else fail Refusal.no_such_unit
   if not unit.history.has_start(start) { fail Refusal.no_such_definition }
   revised = unit.history.without_definition(start)
@@ -31,6 +35,13 @@ pub fn withdraw(edit units: Units, id: Str, start: Date) {
 
 // There was no loop before, so any loop afterward goes through this unit.
 fn put_without_loops(edit units: Units, id: Str, take unit: Unit) {
+  claim if succeeds and has_no_loops(old units) { has_no_loops(units) }
+  claim units.differs_only_at(old units, id) and identical(units.row(id), some(old unit))
+
+  // An edit is only refused for a day on which it really makes a loop.
+  claim if fails Refusal.loops_on(day) { loops.loops_back(units, id, day) }
+
   units.put(id, unit)
   if loops.first_loop(units, id) is some(day) { fail Refusal.loops_on(day) }
+  proof loops.new_loop_has_edited_unit(old units, units, id)
 }

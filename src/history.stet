@@ -28,8 +28,14 @@ spec fn History.covers(self, i: Int, day: Date) -> Bool {
 }
 
 pub fn History.in_force(self, day: Date) -> read Definition? {
-  claim every i in 0..@definitions.size { if @covers(i, day) { result == @definitions[i] } }
-  claim if result is not none { any i in 0..@definitions.size { @covers(i, day) } }
+  claim every i in 0..@definitions.size {
+    if @covers(i, day) { result == @definitions[i] }
+  }
+
+  claim if result is not none {
+    any i in 0..@definitions.size { @covers(i, day) }
+  }
+
   claim (result is none) == every definition in @definitions { day < definition.start }
 
   // No day is converted by a definition that had yet to start, or had been superseded.
@@ -64,7 +70,10 @@ pub fn History.has_start(self, day: Date) -> Bool { @in_force(day)?.start == day
 // Adds a definition, or replaces the one that has the same start.
 pub fn History.with_definition(self, take definition: Definition) -> History {
   claim result.definitions.has(definition) and result.revision > @revision
-  claim every other in @definitions { if other.start != definition.start { result.definitions.has(other) } }
+  claim every other in @definitions {
+    if other.start != definition.start { result.definitions.has(other) }
+  }
+
   claim every kept in result.definitions { kept == definition or @definitions.has(kept) }
 
   earlier = @definitions.filter(each => each.start < definition.start)
@@ -75,7 +84,10 @@ pub fn History.with_definition(self, take definition: Definition) -> History {
 // Removes the definition that has this start, so that its predecessor covers its days too.
 pub fn History.without_definition(self, start: Date) -> History {
   claim result.revision > @revision
-  claim every other in @definitions { if other.start != start { result.definitions.has(other) } }
+  claim every other in @definitions {
+    if other.start != start { result.definitions.has(other) }
+  }
+
   claim every kept in result.definitions { kept.start != start and @definitions.has(kept) }
 
   History { definitions: @definitions.filter(each => each.start != start), revision: @revision + 1 }

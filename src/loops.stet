@@ -1,16 +1,60 @@
 // Finds the days on which a chain of definitions loops back to its starting unit.
+part proofs/loops
+
 import time { Date }
+import ./history { is_within }
 import ./units { Units }
 
 const first_day = Date { year: 0, month: 1, day: 1 }
+
+// The unit that `id` is defined in on `day`.
+pub spec fn defined_in(units: Units, id: Text, day: Date) -> Text? {
+  unit = units.contents().get(id) else return none
+  unit.history.in_force(day)?.unit
+}
+
+// The unit that the chain from `id` has reached after this many steps, unless it ends sooner.
+pub spec fn reached(units: Units, id: Text, day: Date, steps: Int) -> Text? {
+  if steps <= 0 { return id }
+  previous = reached(units, id, day, steps - 1) else return none
+  defined_in(units, previous, day)
+}
+
+// A number of steps, which has no upper limit.
+pub spec data Length { steps: Int }
+
+pub spec fn loops_back(units: Units, id: Text, day: Date) -> Bool {
+  any length: Length {
+    length.steps >= 1 and reached(units, id, day, length.steps) == id
+  }
+}
+
+pub spec fn has_no_loops(units: Units) -> Bool {
+  every id: Text {
+    every day: Date { not loops_back(units, id, day) }
+  }
+}
 
 // Returns the first day on which the chain from `origin` leads back to it. A chain only changes
 // when one of its units comes to be defined in another, so this goes from one such day to the next.
 //
 // There mustn't be a loop that leaves out `origin`, or this would follow it for ever.
-pub fn first_loop(units: Units, origin: Str) -> Date? {
+pub fn first_loop(units: Units, origin: Text) -> Date? {
+  claim if result is some(found) { loops_back(units, origin, found) }
+  claim every other: Date {
+    if is_within(other, first_day, result) { not loops_back(units, origin, other) }
+  }
+
+  claim if result is none {
+    every other: Date { not loops_back(units, origin, other) }
+  }
+
   var day = first_day
   loop {
+    invariant every other: Date {
+      if other < day { not loops_back(units, origin, other) }
+    }
+
     :clear_until(change) = follow_chain(units, origin, day) else return day
     day = try change
   }
@@ -19,20 +63,57 @@ pub fn first_loop(units: Units, origin: Str) -> Date? {
 // `clear_until` has the day on which the chain next changes, or none if it never does.
 type Outcome = loops | clear_until(Date?)
 
-fn follow_chain(units: Units, origin: Str, day: Date) -> Outcome {
+fn follow_chain(units: Units, origin: Text, day: Date) -> Outcome {
+  claim if result is :loops { loops_back(units, origin, day) }
+  claim if result is :clear_until(end) {
+    every other: Date {
+      if is_within(other, day, end) { not loops_back(units, origin, other) }
+    }
+  }
+
   var current: Text = origin, change: Date? = none
+  spec var steps = 0
   loop {
+    invariant steps >= 0 and is_within(day, day, change)
+    invariant every other: Date {
+      if is_within(other, day, change) {
+        reached(units, origin, other, steps) == current and stays_away(units, origin, other, steps)
+      }
+    }
+
     link = link_from(units, current, day)
     change = earlier(change, link.until)
-    current = link.unit else return :clear_until(change)
-    if current == origin { return :loops }
+    spec steps += 1
+    prove every other: Date {
+      if is_within(other, day, change) { reached(units, origin, other, steps) == link.unit }
+    }
+
+    current = link.unit else {
+      prove every other: Date {
+        if is_within(other, day, change) { not loops_back(units, origin, other) }
+      } by {
+        ended_chain_has_no_loop(units, origin, other, steps)
+      }
+
+      return :clear_until(change)
+    }
+
+    if current == origin {
+      proof is_loop(units, origin, day, Length { steps })
+      return :loops
+    }
   }
 }
 
 // The unit that another is defined in, if any, and the day on which that changes.
 data Link { unit: Text?, until: Date? }
 
-fn link_from(units: Units, id: Str, day: Date) -> Link {
+fn link_from(units: Units, id: Text, day: Date) -> Link {
+  claim is_within(day, day, result.until)
+  claim every other: Date {
+    if is_within(other, day, result.until) { defined_in(units, id, other) == result.unit }
+  }
+
   link = units.read(id, unit => {
     Link { unit: unit.history.in_force(day)?.unit, until: unit.history.next_relink(day) }
   })

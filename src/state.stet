@@ -1,10 +1,13 @@
 // The stored data, and the rules that every change to it follows.
 import server/saved_state { Tx }
 import server/store
+import ./loops { has_no_loops }
 import ./units { Units }
 
 pub type State { pub units: Units = store.Table() }
 pub State is store.Tables
+
+pub proof fn new_state_has_no_loops() { claim has_no_loops(State {}.units) }
 
 pub const database = saved_state.Database<State>.new()
 
@@ -20,7 +23,8 @@ pub State is saved_state.Stored {
 
     // With the next rule, this means that a chain only has stored units.
     none_removed = units.all_changes(before.units, (_, _, unit) => unit is not none)
-    tx.guard_rule("no unit is removed", none_removed)
+    kept_none_removed = tx.keeps_rule("no unit is removed", none_removed)
+    proved require kept_none_removed
 
     references_exist = units.all_new_values(
       before.units,
@@ -35,6 +39,12 @@ pub State is saved_state.Stored {
       else => true
     })
 
-    tx.guard_rule("a redefined unit gets a higher revision", revised)
+    kept_revised = tx.keeps_rule("a redefined unit gets a higher revision", revised)
+    proved require kept_revised
+
+    // `editing` searches for loops, and this shows that no change gets around it.
+    if not tx.skips_proof {
+      proved require if has_no_loops(before.units) { has_no_loops(units) }
+    }
   }
 }

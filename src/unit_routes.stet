@@ -3,6 +3,7 @@ import error
 import json { Json }
 import server/http { Anyone, Created, Reply, Request, Response, SignedIn }
 import server/verbs { Verbs }
+import ./loops
 import ./state { database }
 import ./units { Label, Unit, UnitId }
 
@@ -45,7 +46,9 @@ fn create(editor: SignedIn<Text>, request: Request, new: NewUnit) -> Response {
     }
 
     unit = Unit { name: new.name, region: new.region }
+    spec before = state.units
     state.units.insert(new.id, unit)
+    proof loops.same_links_keep_no_loops(before, state.units, new.id)
     Created(summary(new.id, unit)).respond()
   })
 }
@@ -55,7 +58,9 @@ data Labels is Json { name: Label, region: Label }
 fn relabel(editor: SignedIn<Text>, request: Request, id: Str, labels: Labels) -> Response {
   database.write(request, editor, (state, _) => {
     unit = Unit { ..error.found(state.units.get(id)), name: labels.name, region: labels.region }
+    spec before = state.units
     state.units.put(id, unit)
+    proof loops.same_links_keep_no_loops(before, state.units, id)
     http.json_of(200, summary(id, unit))
   })
 }
