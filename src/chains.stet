@@ -1,8 +1,11 @@
 // Finds the definitions that connect two units on a day, and the factor that they come to.
+part proofs/chains
+
 import json { Json }
 import time { Date }
 import ./history { Factor }
-import ./ratio { Positive }
+import ./loops { reached }
+import ./ratio { Positive, Ratio }
 import ./units { Units }
 
 // With `max_factor_digits`, this keeps a derived factor's terms within `ratio.max_digits`.
@@ -16,7 +19,28 @@ pub data Connection is Json { from: List<Step>, to: List<Step> }
 
 pub type NoConnection = no_such_unit | unrelated | too_far
 
-pub fn connect(units: Units, from: Str, to: Str, day: Date) -> Connection {
+// Whether a step has its unit's current revision, and the factor that's in force on `day`.
+spec fn is_current(units: Units, step: Step, day: Date) -> Bool {
+  units.contents().get(step.unit) is some(unit)
+    and step.revision == unit.history.revision
+    and unit.history.in_force(day)?.factor == step.factor
+}
+
+// Whether `steps` are the start of the chain from `id` on `day`.
+spec fn follows_chain(units: Units, id: Text, day: Date, steps: [Step]) -> Bool {
+  every i in 0..steps.size {
+    reached(units, id, day, i) == steps[i].unit and is_current(units, steps[i], day)
+  }
+}
+
+pub fn connect(units: Units, from: Text, to: Text, day: Date) -> Connection {
+  claim if succeeds {
+    follows_chain(units, from, day, result.from)
+      and follows_chain(units, to, day, result.to)
+      and reached(units, from, day, result.from.size) is not none
+      and reached(units, from, day, result.from.size) == reached(units, to, day, result.to.size)
+  }
+
   if not units.has(from) or not units.has(to) { fail NoConnection.no_such_unit }
   first = chain_from(units, from, day)
   second = chain_from(units, to, day)
@@ -31,20 +55,76 @@ pub fn connect(units: Units, from: Str, to: Str, day: Date) -> Connection {
 }
 
 // How many of the second unit make one of the first.
-pub fn Connection.factor(self) -> Positive { product(@from).times(ratio.inverse(product(@to))) }
+pub fn Connection.factor(self) -> Positive {
+  claim result.is_fraction(
+    numerators(@from) * denominators(@to),
+    denominators(@from) * numerators(@to),
+  )
+
+  (up, down) = (product(@from), ratio.inverse(product(@to)))
+  factor = up.times(down)
+  proof ratio.product_is_exact(
+    factor,
+    up,
+    numerators(@from),
+    denominators(@from),
+    down,
+    denominators(@to),
+    numerators(@to),
+  )
+  factor
+}
+
+// The product of the numerators of the steps' factors.
+spec fn numerators(steps: [Step]) -> Int {
+  claim result > 0
+
+  last = steps.last() else return 1
+  numerators(steps[..steps.size - 1]) * last.factor.numerator.value()
+}
+
+spec fn denominators(steps: [Step]) -> Int {
+  claim result > 0
+
+  last = steps.last() else return 1
+  denominators(steps[..steps.size - 1]) * last.factor.denominator.value()
+}
 
 fn product(steps: [Step]) -> Positive {
+  claim result.is_fraction(numerators(steps), denominators(steps))
+
   var total: Positive = ratio.one()
-  for step in steps { total = total.times(step.factor) }
+  for at, step in steps {
+    invariant total.is_fraction(numerators(steps[..at]), denominators(steps[..at]))
+
+    spec before = total
+    total = total.times(step.factor)
+    proof ratio.product_is_exact(
+      total,
+      before,
+      numerators(steps[..at]),
+      denominators(steps[..at]),
+      step.factor,
+      step.factor.numerator.value(),
+      step.factor.denominator.value(),
+    )
+  }
+
   total
 }
 
 // `end` is the unit that the steps lead to, which has no definition in force.
 data Chain { steps: List<Step>, end: Text }
 
-fn chain_from(units: Units, id: Str, day: Date) -> Chain {
+fn chain_from(units: Units, id: Text, day: Date) -> Chain {
+  claim follows_chain(units, id, day, result.steps)
+  claim reached(units, id, day, result.steps.size) == result.end
+
   var steps = List<Step>(), current: Text = id
   while step_from(units, current, day) is some((step, next)) {
+    invariant follows_chain(units, id, day, steps)
+      and reached(units, id, day, steps.size) == current
+
     steps.push(step)
     current = next
   }
@@ -53,7 +133,11 @@ fn chain_from(units: Units, id: Str, day: Date) -> Chain {
 }
 
 // Returns the step that's in force from a unit, and the unit that it leads to.
-fn step_from(units: Units, id: Str, day: Date) -> (Step, Text)? {
+fn step_from(units: Units, id: Text, day: Date) -> (Step, Text)? {
+  claim if result is some((step, next)) {
+    step.unit == id and is_current(units, step, day) and loops.defined_in(units, id, day) == next
+  }
+
   found = units.read<(Step, Text)?>(id, unit => {
     definition = try unit.history.in_force(day)
     (Step { unit: id, revision: unit.history.revision, factor: definition.factor }, definition.unit)
@@ -64,8 +148,15 @@ fn step_from(units: Units, id: Str, day: Date) -> (Step, Text)? {
 
 // Counts the steps at the end of both chains that are from the same units.
 fn count_shared(a: [Step], b: [Step]) -> Int {
+  claim 0 <= result <= min(a.size, b.size)
+  claim every i in 1..=result { a[a.size - i].unit == b[b.size - i].unit }
+  claim result == min(a.size, b.size) or a[a.size - 1 - result].unit != b[b.size - 1 - result].unit
+
   var count = 0
   while count < min(a.size, b.size) and a[a.size - 1 - count].unit == b[b.size - 1 - count].unit {
+    invariant 0 <= count <= min(a.size, b.size)
+    invariant every i in 1..=count { a[a.size - i].unit == b[b.size - i].unit }
+
     count += 1
   }
 

@@ -19,7 +19,11 @@ type Quantity = Ratio where it.has_terms_below(quantity_bound)
 fn parse_quantity(text: Str) -> Quantity? { Quantity.of(try ratio.parse(text)) }
 
 // Returns none if the result is too large.
-fn scale(quantity: Quantity, factor: Positive) -> Quantity? { Quantity.of(quantity.times(factor)) }
+fn scale(quantity: Quantity, factor: Positive) -> Quantity? {
+  claim if result is some(scaled) { scaled.is_product(quantity, factor) }
+
+  Quantity.of(quantity.times(factor))
+}
 
 data Wanted is http.Query { quantity: Text, from: Text, to: Text, date: Date }
 data Converted is Json { quantity: Text, unit: Text, date: Date, factor: Text, derived_at: Moment }

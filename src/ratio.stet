@@ -1,4 +1,6 @@
 // Exact rational numbers of any size.
+part proofs/ratio
+
 import big { Integer, Nat }
 import json { Json }
 import server/store
@@ -16,7 +18,21 @@ pub type Positive = Ratio where it.is_positive()
 // The most digits in a numerator or a denominator that the service reads or writes.
 pub const max_digits = big.max_decimal_digits
 
+// Whether its value is `above` divided by `below`.
+pub spec fn Ratio.is_fraction(self, above: Int, below: Int) -> Bool {
+  below > 0 and @numerator.value() * below == above * @denominator.value()
+}
+
+pub spec fn Ratio.is_product(self, x: Ratio, y: Ratio) -> Bool {
+  @is_fraction(
+    x.numerator.value() * y.numerator.value(),
+    x.denominator.value() * y.denominator.value(),
+  )
+}
+
 pub fn one() -> Positive {
+  claim result.is_fraction(1, 1)
+
   Ratio { numerator: Integer.from_int(1), denominator: Nat.from_u64(1) }
 }
 
@@ -57,6 +73,8 @@ pub fn Ratio.has_terms_below(self, bound: Nat) -> Bool {
 
 // Canceling crosswise before multiplying leaves lowest terms, and is quick if either side is small.
 pub fn Ratio.times(self, other: Ratio) -> Ratio {
+  claim result.is_product(self, other)
+
   left = reduced(@numerator, other.denominator)
   right = reduced(other.numerator, @denominator)
   Ratio {
@@ -66,11 +84,15 @@ pub fn Ratio.times(self, other: Ratio) -> Ratio {
 }
 
 pub fn inverse(ratio: Positive) -> Positive {
+  claim result.numerator.value() == ratio.denominator.value()
+  claim result.denominator.value() == ratio.numerator.value()
+
   Ratio { numerator: ratio.denominator.to_integer(), denominator: ratio.numerator.magnitude }
 }
 
 fn reduced(numerator: Integer, denominator: Nat) -> Ratio {
   require not denominator.is_zero()
+  claim result.is_fraction(numerator.value(), denominator.value())
 
   common = numerator.magnitude.gcd(denominator)
   magnitude = divide_exactly(numerator.magnitude, common)
@@ -81,6 +103,8 @@ fn reduced(numerator: Integer, denominator: Nat) -> Ratio {
 }
 
 fn divide_exactly(number: Nat, divisor: Nat) -> Nat {
+  claim divisor.value() > 0 and result.value() * divisor.value() == number.value()
+
   division = number.div_rem(divisor) else panic("a common divisor isn't zero")
   if not division.remainder.is_zero() { panic("a common divisor leaves no remainder") }
   division.quotient
