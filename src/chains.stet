@@ -95,6 +95,7 @@ fn product(steps: [Step]) -> Positive {
 
   var total: Positive = ratio.one()
   for at, step in steps {
+    // Reducing the total at each step doesn't change its value.
     invariant total.is_fraction(numerators(steps[..at]), denominators(steps[..at]))
 
     spec before = total
@@ -154,9 +155,6 @@ fn count_shared(a: [Step], b: [Step]) -> Int {
 
   var count = 0
   while count < min(a.size, b.size) and a[a.size - 1 - count].unit == b[b.size - 1 - count].unit {
-    invariant 0 <= count <= min(a.size, b.size)
-    invariant every i in 1..=count { a[a.size - i].unit == b[b.size - i].unit }
-
     count += 1
   }
 

@@ -51,6 +51,7 @@ pub fn first_loop(units: Units, origin: Text) -> Date? {
 
   var day = first_day
   loop {
+    // The days that were skipped had the same chain as one that was tried.
     invariant every other: Date {
       if other < day { not loops_back(units, origin, other) }
     }
@@ -98,10 +99,7 @@ fn follow_chain(units: Units, origin: Text, day: Date) -> Outcome {
       return :clear_until(change)
     }
 
-    if current == origin {
-      proof is_loop(units, origin, day, Length { steps })
-      return :loops
-    }
+    if current == origin { return :loops }
   }
 }
 

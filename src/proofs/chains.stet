@@ -19,6 +19,8 @@ pub fn round_trip(quantity: Ratio, there: Connection) -> Ratio {
   spec (n, d) = (quantity.numerator.value(), quantity.denominator.value())
   spec above = numerators(there.from) * denominators(there.to)
   spec below = denominators(there.from) * numerators(there.to)
+
+  // The value is multiplied by above/below, and then by below/above.
   proof ratio.product_is_exact(converted, quantity, n, d, out, above, below)
   proof ratio.product_is_exact(restored, converted, n * above, d * below, back, below, above)
   proof ratio.same_fraction(restored, n * above * below, d * below * above, n, d)

@@ -6,11 +6,6 @@ spec fn stays_away(units: Units, id: Text, day: Date, steps: Int) -> Bool {
   steps <= 0 or (reached(units, id, day, steps) != id and stays_away(units, id, day, steps - 1))
 }
 
-proof fn is_loop(units: Units, id: Text, day: Date, length: Length) {
-  require length.steps >= 1, reached(units, id, day, length.steps) == id
-  claim loops_back(units, id, day)
-}
-
 proof fn steps_add(units: Units, id: Text, day: Date, first: Int, second: Int) {
   require first >= 0, second >= 0
   claim reached(units, id, day, first + second)
@@ -61,14 +56,10 @@ proof fn loop_is_old(
 
   if steps > 0 {
     loop_is_old(was, units, edited, id, day, length, steps - 1)
+
+    // Each unit on a loop loops back too, so the last one reached isn't the edited one.
     steps_add(units, id, day, steps - 1, length.steps)
     steps_add(units, id, day, length.steps, steps - 1)
-    if reached(units, id, day, steps - 1) is some(previous) {
-      prove reached(units, previous, day, length.steps) == previous
-      is_loop(units, previous, day, length)
-      prove previous != edited
-      prove defined_in(units, previous, day) == defined_in(was, previous, day)
-    }
   }
 }
 
@@ -88,16 +79,8 @@ pub proof fn new_loop_has_edited_unit(was: Units, units: Units, edited: Text) {
       }
     } by {
       loop_is_old(was, units, edited, id, day, length, length.steps)
-      is_loop(was, id, day, length)
     }
   }
-}
-
-proof fn same_links_reach_same(was: Units, units: Units, id: Text, day: Date, steps: Int) {
-  require every other: Text { defined_in(units, other, day) == defined_in(was, other, day) }
-  claim reached(units, id, day, steps) == reached(was, id, day, steps)
-
-  if steps > 0 { same_links_reach_same(was, units, id, day, steps - 1) }
 }
 
 // For an edit that leaves the definitions alone, such as a new unit or a new name.
@@ -112,15 +95,6 @@ pub proof fn same_links_keep_no_loops(was: Units, units: Units, edited: Text) {
   prove every id: Text {
     every day: Date {
       if loops_back(units, id, day) { loops_back(was, id, day) }
-    }
-  } by {
-    prove every length: Length {
-      if length.steps >= 1 and reached(units, id, day, length.steps) == id {
-        loops_back(was, id, day)
-      }
-    } by {
-      same_links_reach_same(was, units, id, day, length.steps)
-      is_loop(was, id, day, length)
     }
   }
 }

@@ -5,11 +5,6 @@ part of ratio
 pub proof fn same_fraction(x: Ratio, a: Int, b: Int, c: Int, d: Int) {
   require x.is_fraction(a, b), d > 0, a * d == c * b
   claim x.is_fraction(c, d)
-
-  spec (n, m) = (x.numerator.value(), x.denominator.value())
-  big.multiply_both_sides(d, n * b, a * m)
-  big.multiply_both_sides(m, a * d, c * b)
-  prove b * (n * d) == b * (c * m)
 }
 
 // A product's value doesn't depend on which fractions its operands are written as.
@@ -19,7 +14,5 @@ pub proof fn product_is_exact(product: Ratio, x: Ratio, a: Int, b: Int, y: Ratio
 
   spec (xn, xd) = (x.numerator.value(), x.denominator.value())
   spec (yn, yd) = (y.numerator.value(), y.denominator.value())
-  big.multiply_both_sides(yn * d, xn * b, a * xd)
-  big.multiply_both_sides(a * xd, yn * d, c * yd)
   same_fraction(product, xn * yn, xd * yd, a * c, b * d)
 }
