@@ -2,7 +2,7 @@
 import error
 import json { Json }
 import time { Date }
-import server/http { Anyone, Request }
+import server/http { Anyone, Request, Response }
 import server/verbs { Verbs }
 import ./chains { NoConnection, max_steps }
 import ./factors
@@ -28,7 +28,7 @@ fn scale(quantity: Quantity, factor: Positive) -> Quantity? {
 data Wanted is http.Query { quantity: Text, from: Text, to: Text, date: Date }
 data Converted is Json { quantity: Text, unit: Text, date: Date, factor: Text, derived_at: Moment }
 
-fn convert(_: Anyone, request: Request, wanted: Wanted) -> Converted {
+fn convert(_: Anyone, request: Request, wanted: Wanted) -> Response {
   quantity = error.check_field(
     "quantity",
     parse_quantity(wanted.quantity),
@@ -47,13 +47,16 @@ fn convert(_: Anyone, request: Request, wanted: Wanted) -> Converted {
     "The result would have a term of over 5,000 digits.",
     code: "too_large",
   )
-  Converted {
+  reply = Converted {
     quantity: "{converted}",
     unit: wanted.to,
     date: wanted.date,
     factor: "{derived.factor}",
     derived_at: derived.at,
   }
+
+  // A browser's copy would outlive a redefinition.
+  http.json_of(200, reply).header("cache-control", "no-store")
 }
 
 fn to_error(reason: NoConnection) -> error.Error {

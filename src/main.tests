@@ -186,6 +186,7 @@ test "anyone converts a quantity as it stood on a day, and back again" {
     add_measures(log_in("admin"))
     converted = convert("2.5", "bushel", "litre", "1825-12-31")
     expect converted.text_at("quantity") == "88" and converted.text_at("factor") == "176/5"
+    expect converted.header("cache-control") == "no-store"
     expect converted.text_at("unit") == "litre" and converted.text_at("date") == "1825-12-31"
     expect convert("1", "bushel", "litre", "1826-01-01").text_at("quantity") == "454609/12500"
 
