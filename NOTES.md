@@ -16,3 +16,26 @@
 4. Once a unit is redefined, I'm never again served a derived factor that depended on it.
 5. Only editors change units and definitions.
 6. An edit that was acknowledged is never lost, and one that was refused changes nothing.
+
+## Other rules
+- A unit with no definition in force, such as the litre or a bushel before its first, ends its chain.
+  Two units convert if their chains meet, and a unit always converts to itself.
+- A factor is positive. A quantity may be zero or negative.
+- A unit's id never changes, and a unit can't be deleted. Any editor may edit any unit.
+- If two editors write a definition with the same start, the later write wins.
+- Withdrawing a definition gives its days to its predecessor, and is refused if that makes a loop. To
+  correct a start date, add the definition at the right date and withdraw the other.
+- A derived factor depends on the units whose definitions it multiplies, and not on the one where the
+  chains meet. Any edit to those units' definitions ends it, even one for another period. It's also
+  forgotten after a day, at a restart, or when the cache is full.
+- An id has up to 64 of a-z, 0-9 and -, and doesn't begin with -. A name or a region has up to 200
+  characters.
+- A factor's numerator and denominator have up to 40 digits each, and a quantity's up to 5,000. A
+  conversion whose result would have more is refused (`too_large`), since it couldn't be converted back.
+- A conversion goes through at most 100 definitions (`too_far`).
+- An edit gets 422 `over_cpu` if its search for loops takes over about a second. A chain of 100
+  units that each switch to another unit 200 times takes about two thirds of that.
+- In a sheet, a ' comes before a cell that a spreadsheet would run as a formula or change, such as a
+  numerator of over 11 digits.
+- The admin chooses an editor's first password. An editor who forgets theirs is removed and added
+  again, and what they entered stays.
