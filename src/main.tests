@@ -169,6 +169,53 @@ test "a refused definition says why, and changes nothing" {
   })
 }
 
+// Sends an edit that's to be refused, and expects the unit's definitions to stay as they were, in
+// memory and on the disk.
+fn refused_edit(id: Str, send: fn() -> Reply) -> Reply {
+  before = anonymous().get("/units/{id}/definitions").body
+  reply = send()
+  expect anonymous().get("/units/{id}/definitions").body == before
+  power_loss()
+  start([])
+  expect anonymous().get("/units/{id}/definitions").body == before
+  reply
+}
+
+test "a withdrawal that would make a loop is refused, and changes nothing" {
+  with_server(() => {
+    editor = log_in("admin")
+    add_measures(editor)
+
+    // From 1826 the bushel no longer rests on the pint, so the pint may come to rest on the bushel.
+    expect define(editor, "pint", "1850-01-01", "1/64", "bushel").status() == 200
+    refusal = refused_edit("bushel", () => editor.delete("/units/bushel/definitions/1826-01-01"))
+    expect refusal.status() == 409 and refusal.text_at("error") == "loop"
+    expect refusal.text_at("date") == "1850-01-01"
+    expect convert("8", "pint", "gallon", "1850-01-01").text_at("quantity") == "1"
+
+    expect editor.delete("/units/pint/definitions/1850-01-01").status() == 204
+    expect editor.delete("/units/bushel/definitions/1826-01-01").status() == 204
+  })
+}
+
+test "a unit's 201st definition is refused, until another is withdrawn" {
+  set_time_limit(2m)
+  with_server(() => {
+    editor = log_in("admin")
+    for id in ["gill", "pint"] { _ = add_unit(editor, id) }
+    for year in 1601..=1800 {
+      expect define(editor, "gill", "{year}-01-01", "1/4", "pint").status() == 200
+    }
+
+    refusal = refused_edit("gill", () => define(editor, "gill", "1801-01-01", "1/5", "pint"))
+    expect refusal.status() == 409 and refusal.text_at("error") == "too_many_definitions"
+
+    expect define(editor, "gill", "1800-01-01", "1/3", "pint").int_at("definitions.size") == 200
+    expect editor.delete("/units/gill/definitions/1601-01-01").status() == 204
+    expect define(editor, "gill", "1801-01-01", "1/5", "pint").int_at("definitions.size") == 200
+  })
+}
+
 test "when three editors each add one link of a loop at once, just one is refused" {
   with_server(() => {
     editor = log_in("admin")
@@ -206,6 +253,29 @@ test "a conversion that can't be made says why" {
     expect convert("1/0", "bushel", "litre", "1900-01-01").text_at("field") == "quantity"
     expect convert("1", "bushel", "litre", "1900-02-29").text_at("field") == "date"
     expect anonymous().get("/convert?quantity=1&from=pint&to=pint").text_at("field") == "date"
+  })
+}
+
+test "a conversion goes through 100 definitions and no more, on its two chains together" {
+  set_time_limit(2m)
+  with_server(() => {
+    // a1 to a51 and b1 to b50 are two chains that meet at the litre. Each unit is twice the last.
+    editor = log_in("admin")
+    _ = add_unit(editor, "litre")
+    for (chain, length) in [("a", 51), ("b", 50)] {
+      for i in 1..=length {
+        _ = add_unit(editor, "{chain}{i}")
+        smaller: Text = if i == 1 { "litre" } else { "{chain}{i - 1}" }
+        expect define(editor, "{chain}{i}", "1700-01-01", "2", smaller).status() == 200
+      }
+    }
+
+    expect convert("3", "a50", "b50", "1700-01-01").text_at("quantity") == "3"
+    expect convert("3", "a51", "b49", "1700-01-01").text_at("quantity") == "12"
+    for (from, to) in [("a51", "b50"), ("b50", "a51")] {
+      refusal = convert("3", from, to, "1700-01-01")
+      expect refusal.status() == 422 and refusal.text_at("error") == "too_far"
+    }
   })
 }
 
