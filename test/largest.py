@@ -1,60 +1,18 @@
 #!/usr/bin/env python3
-"""Runs the largest inputs through the built server, and checks its answers with Python's fractions.
-
-It starts in an empty folder, with the program's path in PROGRAM and a free port in PORT.
-"""
+"""Runs the largest inputs through the built server, and checks its answers with Python's fractions."""
 import csv
-import http.client
 import json
-import os
 import random
-import subprocess
 import sys
-import time
 from concurrent.futures import ThreadPoolExecutor
 from datetime import date, timedelta
 from fractions import Fraction
 
+sys.dont_write_bytecode = True
+from service import Client, log_in, start_server, timed
+
 STEPS, DEFINITIONS, FACTOR_DIGITS = 100, 200, 40
-ADMIN = {"name": "admin", "password": "a long password"}
 sys.set_int_max_str_digits(0)
-
-
-def start_server():
-    settings = dict(os.environ, ADMIN_NAME=ADMIN["name"], ADMIN_PASSWORD=ADMIN["password"])
-    server = subprocess.Popen([os.environ["PROGRAM"]], env=settings, stdout=subprocess.PIPE, stderr=open("log", "a"))
-    assert server.stdout.readline(), "the server didn't start"
-    return server
-
-
-class Client:
-    def __init__(self, token=None):
-        self.connection = http.client.HTTPConnection("127.0.0.1", int(os.environ["PORT"]), timeout=60)
-        self.headers = {"content-type": "application/json"}
-        if token:
-            self.headers["authorization"] = f"Bearer {token}"
-
-    def call(self, method, path, body=None, status=200):
-        self.connection.request(method, path, body and json.dumps(body), self.headers)
-        reply = self.connection.getresponse()
-        text = reply.read().decode("utf-8-sig")
-        assert reply.status == status, (method, path[:80], reply.status, text[:200])
-        return text
-
-    def define(self, unit, start, factor, of, status=200):
-        body = {"factor": str(factor), "unit": of}
-        return self.call("PUT", f"/units/{unit}/definitions/{start}", body, status)
-
-    def convert(self, quantity, source, target, day):
-        text = self.call("GET", f"/convert?quantity={quantity}&from={source}&to={target}&date={day}")
-        return json.loads(text)["quantity"]
-
-
-def timed(what, work):
-    began = time.monotonic()
-    result = work()
-    print(f"{what}: {(time.monotonic() - began) * 1000:.0f} ms")
-    return result
 
 
 def random_fraction(digits):
@@ -114,7 +72,7 @@ def main():
     random.seed(1)
     server = start_server()
     try:
-        token = json.loads(Client().call("POST", "/login", ADMIN))["token"]
+        token = log_in()
         factors = timed("load", lambda: load_chain(token))
 
         server.kill()

@@ -1,0 +1,53 @@
+"""Starts and calls the built server, for the scripts beside this file.
+
+They start in an empty folder, with the program's path in PROGRAM and a free port in PORT.
+"""
+import http.client
+import json
+import os
+import subprocess
+import time
+
+ADMIN = {"name": "admin", "password": "a long password"}
+
+
+def start_server():
+    settings = dict(os.environ, ADMIN_NAME=ADMIN["name"], ADMIN_PASSWORD=ADMIN["password"])
+    server = subprocess.Popen([os.environ["PROGRAM"]], env=settings, stdout=subprocess.PIPE, stderr=open("log", "a"))
+    assert server.stdout.readline(), "the server didn't start"
+    return server
+
+
+class Client:
+    def __init__(self, token=None):
+        self.connection = http.client.HTTPConnection("127.0.0.1", int(os.environ["PORT"]), timeout=60)
+        self.headers = {"content-type": "application/json"}
+        if token:
+            self.headers["authorization"] = f"Bearer {token}"
+
+    def call(self, method, path, body=None, status=200):
+        self.connection.request(method, path, body and json.dumps(body), self.headers)
+        reply = self.connection.getresponse()
+        text = reply.read().decode("utf-8-sig")
+        assert reply.status == status, (method, path[:80], reply.status, text[:200])
+        return text
+
+    def define(self, unit, start, factor, of, status=200):
+        body = {"factor": str(factor), "unit": of}
+        return self.call("PUT", f"/units/{unit}/definitions/{start}", body, status)
+
+    def convert(self, quantity, source, target, day):
+        text = self.call("GET", f"/convert?quantity={quantity}&from={source}&to={target}&date={day}")
+        return json.loads(text)["quantity"]
+
+
+def log_in():
+    """Returns the admin's token."""
+    return json.loads(Client().call("POST", "/login", ADMIN))["token"]
+
+
+def timed(what, work):
+    began = time.monotonic()
+    result = work()
+    print(f"{what}: {(time.monotonic() - began) * 1000:.0f} ms")
+    return result
