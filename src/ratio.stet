@@ -4,6 +4,7 @@ part proofs/ratio
 import big { Integer, Nat }
 import json { Json }
 import server/store
+import ./divisors
 
 // This module only makes Ratios in lowest terms, so `==` compares their values.
 pub type Ratio { pub readonly numerator: Integer, pub readonly denominator: Nat }
@@ -94,18 +95,9 @@ fn reduced(numerator: Integer, denominator: Nat) -> Ratio {
   require not denominator.is_zero()
   claim result.is_fraction(numerator.value(), denominator.value())
 
-  common = numerator.magnitude.gcd(denominator)
-  magnitude = divide_exactly(numerator.magnitude, common)
+  (above, below) = divisors.cancel(numerator.magnitude, denominator)
   Ratio {
-    numerator: Integer.from_sign_and_magnitude(numerator.negative, magnitude),
-    denominator: divide_exactly(denominator, common),
+    numerator: Integer.from_sign_and_magnitude(numerator.negative, above),
+    denominator: below,
   }
-}
-
-fn divide_exactly(number: Nat, divisor: Nat) -> Nat {
-  claim divisor.value() > 0 and result.value() * divisor.value() == number.value()
-
-  division = number.div_rem(divisor) else panic("a common divisor isn't zero")
-  if not division.remainder.is_zero() { panic("a common divisor leaves no remainder") }
-  division.quotient
 }

@@ -1,0 +1,92 @@
+// Why Euclid's steps keep two numbers' common divisors, and what follows for coprime numbers.
+part of divisors
+
+proof fn combines_by(n: Int, x: Int, a: Int, y: Int, b: Int) {
+  require n == x * a + y * b
+  claim combines(n, a, b)
+
+  prove is_sum(n, Weights { x, y }, a, b)
+}
+
+proof fn combines_through(n: Int, a: Int, b: Int, c: Int, d: Int) {
+  require combines(n, a, b), combines(a, c, d), combines(b, c, d)
+  claim combines(n, c, d)
+
+  prove every w: Weights {
+    every u: Weights {
+      every v: Weights {
+        if is_sum(n, w, a, b) and is_sum(a, u, c, d) and is_sum(b, v, c, d) { combines(n, c, d) }
+      }
+    }
+  } by {
+    combines_by(n, w.x * u.x + w.y * v.x, c, w.x * u.y + w.y * v.y, d)
+  }
+}
+
+proof fn divisors_are_own(a: Int, b: Int) {
+  claim same_divisors(a, b, a, b)
+
+  reversible_step(a, b, 1, 0, 0, 1, a, b)
+}
+
+proof fn divisors_carry_over(a: Int, b: Int, c: Int, d: Int, e: Int, f: Int) {
+  require same_divisors(a, b, c, d), same_divisors(c, d, e, f)
+  claim same_divisors(a, b, e, f)
+
+  combines_through(a, c, d, e, f)
+  combines_through(b, c, d, e, f)
+  combines_through(e, c, d, a, b)
+  combines_through(f, c, d, a, b)
+}
+
+proof fn reversible_step(a: Int, b: Int, p: Int, q: Int, r: Int, s: Int, c: Int, d: Int) {
+  require can_reverse(p, q, r, s), is_magnitude(c, p * a + q * b), is_magnitude(d, r * a + s * b)
+  claim same_divisors(a, b, c, d)
+
+  // Each of these is 1 or -1.
+  spec c_sign = if c == p * a + q * b { 1 } else { -1 }
+  spec d_sign = if d == r * a + s * b { 1 } else { -1 }
+  spec determinant = p * s - q * r
+  combines_by(c, c_sign * p, a, c_sign * q, b)
+  combines_by(d, d_sign * r, a, d_sign * s, b)
+  combines_by(a, determinant * s * c_sign, c, -determinant * q * d_sign, d)
+  combines_by(b, -determinant * r * c_sign, c, determinant * p * d_sign, d)
+}
+
+proof fn divides_exactly(n: Int, divisor: Int) {
+  require n >= 0, divisor > 0, combines(n, divisor, 0)
+  claim n / divisor * divisor == n
+
+  prove every w: Weights {
+    if is_sum(n, w, divisor, 0) { n / divisor * divisor == n }
+  } by {
+    division_is_unique(n, divisor, w.x, 0)
+  }
+}
+
+proof fn quotients_are_coprime(a: Int, b: Int, common: Int) {
+  require a >= 0, b > 0, common >= 0, same_divisors(a, b, common, 0)
+  claim common > 0 and a / common * common == a and b / common * common == b
+  claim are_coprime(a / common, b / common)
+
+  prove common > 0
+
+  divides_exactly(a, common)
+  divides_exactly(b, common)
+  prove every w: Weights {
+    if is_sum(common, w, a, b) { are_coprime(a / common, b / common) }
+  } by {
+    prove (w.x * (a / common) + w.y * (b / common)) * common == common
+    combines_by(1, w.x, a / common, w.y, b / common)
+  }
+}
+
+proof fn shifted_is_short(n: Int, bits: Int, shift: Int) {
+  require 0 <= bits <= shift + leading_bits, shift >= 0, 0 <= n < big.power(2, bits)
+  claim 0 <= n / big.power(2, shift) < 1 << leading_bits
+
+  big.power_of_two_is_monotonic(bits, shift + leading_bits)
+  big.exponents_add(2, shift, leading_bits)
+  big.power_of_two_is_shift(leading_bits)
+  quotient_bound(n, big.power(2, shift), 1 << leading_bits)
+}
