@@ -4,9 +4,11 @@ part proofs/ratio
 import big { Integer, Nat }
 import json { Json }
 import server/store
-import ./divisors
+import ./divisors { are_coprime }
 
-// This module only makes Ratios in lowest terms, so `==` compares their values.
+// This module only makes Ratios in lowest terms, so `==` compares their values. Each function
+// claims that, and not the type, whose claim would cost a gcd whenever a remembered factor was
+// read.
 pub type Ratio { pub readonly numerator: Integer, pub readonly denominator: Nat }
   where not denominator.is_zero()
 
@@ -31,14 +33,19 @@ pub spec fn Ratio.is_product(self, x: Ratio, y: Ratio) -> Bool {
   )
 }
 
-pub fn one() -> Positive {
-  claim result.is_fraction(1, 1)
+pub spec fn Ratio.is_lowest(self) -> Bool { are_coprime(@numerator.value(), @denominator.value()) }
 
+pub fn one() -> Positive {
+  claim result.is_fraction(1, 1) and result.is_lowest()
+
+  proof divisors.one_is_coprime(1)
   Ratio { numerator: Integer.from_int(1), denominator: Nat.from_u64(1) }
 }
 
 // Reads a whole number, a fraction or a decimal, as in "64", "-7/2" or "0.568".
 pub fn parse(text: Str) -> Ratio? {
+  claim if result is some(number) { number.is_lowest() }
+
   (numerator, denominator) = try parse_unsigned(text.trim_prefix("-"))
   if denominator.is_zero() { return none }
   reduced(Integer.from_sign_and_magnitude(text.starts_with("-"), numerator), denominator)
@@ -75,9 +82,11 @@ pub fn Ratio.has_terms_below(self, bound: Nat) -> Bool {
 // Canceling crosswise before multiplying leaves lowest terms, and is quick if either side is small.
 pub fn Ratio.times(self, other: Ratio) -> Ratio {
   claim result.is_product(self, other)
+  claim if @is_lowest() and other.is_lowest() { result.is_lowest() }
 
   left = reduced(@numerator, other.denominator)
   right = reduced(other.numerator, @denominator)
+  proof crosswise_is_lowest(self, other, left, right)
   Ratio {
     numerator: left.numerator.mul(right.numerator),
     denominator: left.denominator.mul(right.denominator),
@@ -87,15 +96,18 @@ pub fn Ratio.times(self, other: Ratio) -> Ratio {
 pub fn inverse(ratio: Positive) -> Positive {
   claim result.numerator.value() == ratio.denominator.value()
   claim result.denominator.value() == ratio.numerator.value()
+  claim if ratio.is_lowest() { result.is_lowest() }
 
+  proof divisors.coprime_either_way(ratio.numerator.value(), ratio.denominator.value())
   Ratio { numerator: ratio.denominator.to_integer(), denominator: ratio.numerator.magnitude }
 }
 
 fn reduced(numerator: Integer, denominator: Nat) -> Ratio {
   require not denominator.is_zero()
-  claim result.is_fraction(numerator.value(), denominator.value())
+  claim result.is_fraction(numerator.value(), denominator.value()) and result.is_lowest()
 
   (above, below) = divisors.cancel(numerator.magnitude, denominator)
+  proof divisors.coprime_either_way(above.value(), below.value())
   Ratio {
     numerator: Integer.from_sign_and_magnitude(numerator.negative, above),
     denominator: below,

@@ -90,3 +90,69 @@ proof fn shifted_is_short(n: Int, bits: Int, shift: Int) {
   big.power_of_two_is_shift(leading_bits)
   quotient_bound(n, big.power(2, shift), 1 << leading_bits)
 }
+
+pub proof fn one_is_coprime(n: Int) {
+  claim are_coprime(n, 1)
+
+  combines_by(1, 0, n, 1, 1)
+}
+
+// Neither order nor sign matters.
+pub proof fn coprime_either_way(a: Int, b: Int) {
+  claim if are_coprime(a, b) { are_coprime(b, a) and are_coprime(-a, b) }
+
+  prove every w: Weights {
+    if is_sum(1, w, a, b) { are_coprime(b, a) and are_coprime(-a, b) }
+  } by {
+    combines_by(1, w.y, b, w.x, a)
+    combines_by(1, -w.x, -a, w.y, b)
+  }
+}
+
+pub proof fn product_is_coprime(a: Int, b: Int, n: Int) {
+  require are_coprime(a, n), are_coprime(b, n)
+  claim are_coprime(a * b, n) and are_coprime(n, a * b)
+
+  prove every u: Weights {
+    every v: Weights {
+      if is_sum(1, u, a, n) and is_sum(1, v, b, n) { are_coprime(a * b, n) }
+    }
+  } by {
+    combines_by(1, u.x * v.x, a * b, u.y + u.x * a * v.y, n)
+  }
+
+  coprime_either_way(a * b, n)
+}
+
+pub spec fn divides(divisor: Int, n: Int) -> Bool { combines(n, divisor, 0) }
+
+// The terms of a fraction in lowest terms divide those of any equal fraction.
+pub proof fn lowest_terms_divide(a: Int, b: Int, c: Int, d: Int) {
+  require are_coprime(a, b), a * d == c * b
+  claim divides(a, c) and divides(b, d)
+
+  prove every w: Weights {
+    if is_sum(1, w, a, b) { divides(a, c) and divides(b, d) }
+  } by {
+    combines_by(c, w.x * c + w.y * d, a, 0, 0)
+    combines_by(d, w.x * c + w.y * d, b, 0, 0)
+  }
+}
+
+pub proof fn divisors_are_coprime(a: Int, b: Int, c: Int, d: Int) {
+  require divides(a, c), divides(b, d), are_coprime(c, d)
+  claim are_coprime(a, b) and are_coprime(b, a)
+
+  combines_by(a, 1, a, 0, b)
+  combines_by(b, 0, a, 1, b)
+  combines_by(0, 0, a, 0, b)
+  combines_through(c, a, 0, a, b)
+  combines_through(d, b, 0, a, b)
+  combines_through(1, c, d, a, b)
+  coprime_either_way(a, b)
+}
+
+pub proof fn divisor_is_no_larger(divisor: Int, n: Int) {
+  require divides(divisor, n), divisor > 0, n > 0
+  claim divisor <= n
+}

@@ -16,3 +16,50 @@ pub proof fn product_is_exact(product: Ratio, x: Ratio, a: Int, b: Int, y: Ratio
   spec (yn, yd) = (y.numerator.value(), y.denominator.value())
   same_fraction(product, xn * yn, xd * yd, a * c, b * d)
 }
+
+// Lowest terms are what they should be: no equal fraction has a smaller denominator.
+pub proof fn lowest_has_least_denominator(x: Ratio, above: Int, below: Int) {
+  require x.is_lowest(), x.is_fraction(above, below)
+  claim x.denominator.value() <= below
+
+  divisors.lowest_terms_divide(x.numerator.value(), x.denominator.value(), above, below)
+  divisors.divisor_is_no_larger(x.denominator.value(), below)
+}
+
+// A value has just one form in lowest terms.
+pub proof fn lowest_is_unique(x: Ratio, y: Ratio) {
+  require x.is_lowest(), y.is_lowest(), x.is_fraction(y.numerator.value(), y.denominator.value())
+  claim x == y
+
+  lowest_has_least_denominator(x, y.numerator.value(), y.denominator.value())
+  lowest_has_least_denominator(y, x.numerator.value(), x.denominator.value())
+  x.denominator.equals_by_value(y.denominator)
+  x.numerator.equals_by_value(y.numerator)
+}
+
+// `left` and `right` are x and y with their denominators swapped, and then reduced. So if x and y
+// are in lowest terms, neither numerator has a divisor in common with either denominator.
+proof fn crosswise_is_lowest(x: Ratio, y: Ratio, left: Ratio, right: Ratio) {
+  require left.is_lowest(), left.is_fraction(x.numerator.value(), y.denominator.value())
+  require right.is_lowest(), right.is_fraction(y.numerator.value(), x.denominator.value())
+  claim if x.is_lowest() and y.is_lowest() {
+    are_coprime(
+      left.numerator.value() * right.numerator.value(),
+      left.denominator.value() * right.denominator.value(),
+    )
+  }
+
+  spec (xn, xd) = (x.numerator.value(), x.denominator.value())
+  spec (yn, yd) = (y.numerator.value(), y.denominator.value())
+  spec (ln, ld) = (left.numerator.value(), left.denominator.value())
+  spec (rn, rd) = (right.numerator.value(), right.denominator.value())
+  if x.is_lowest() and y.is_lowest() {
+    divisors.lowest_terms_divide(ln, ld, xn, yd)
+    divisors.lowest_terms_divide(rn, rd, yn, xd)
+    divisors.divisors_are_coprime(ln, rd, xn, xd)
+    divisors.divisors_are_coprime(rn, ld, yn, yd)
+    divisors.product_is_coprime(ln, rn, ld)
+    divisors.product_is_coprime(ln, rn, rd)
+    divisors.product_is_coprime(ld, rd, ln * rn)
+  }
+}
