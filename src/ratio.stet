@@ -45,13 +45,55 @@ pub fn one() -> Positive {
 // Reads a whole number, a fraction or a decimal, as in "64", "-7/2" or "0.568".
 pub fn parse(text: Str) -> Ratio? {
   claim if result is some(number) { number.is_lowest() }
+  claim match written(text) {
+    some(value) => result is some(number) and number.is_fraction(value.above, value.below)
+    none => result is none
+  }
 
   (numerator, denominator) = try parse_unsigned(text.trim_prefix("-"))
   if denominator.is_zero() { return none }
   reduced(Integer.from_sign_and_magnitude(text.starts_with("-"), numerator), denominator)
 }
 
+pub spec data Fraction { above: Int, below: Int }
+
+// The value that a text stands for, if it's a number.
+pub spec fn written(text: [u8]) -> Fraction? {
+  is_negative = text.first() == '-'
+  value = written_unsigned(if is_negative { text[1..] } else { text }) else return none
+  if value.below == 0 { return none }
+  Fraction { above: if is_negative { -value.above } else { value.above }, below: value.below }
+}
+
+spec fn written_unsigned(text: [u8]) -> Fraction? {
+  if is_digits(text) {
+    return Fraction { above: value_of_digits(text, 10), below: 1 }
+  }
+
+  at = text.find_where(c => not '0' <= c <= '9') else return none
+  (left, right) = (text[..at], text[at + 1..])
+  if not is_digits(left) or not is_digits(right) { return none }
+  if text[at] == '/' {
+    Fraction { above: value_of_digits(left, 10), below: value_of_digits(right, 10) }
+  } else if text[at] == '.' and left.size + right.size <= max_digits {
+    Fraction { above: value_of_digits(left + right, 10), below: big.power(10, right.size) }
+  } else {
+    none
+  }
+}
+
+spec fn is_digits(text: [u8]) -> Bool {
+  0 < text.size <= max_digits and every c in text { '0' <= c <= '9' }
+}
+
 fn parse_unsigned(text: Str) -> (Nat, Nat)? {
+  claim match written_unsigned(text) {
+    some(value) => result is some((above, below))
+      and above.value() == value.above
+      and below.value() == value.below
+    none => result is none
+  }
+
   if text.cut('/') is (above, some(below)) {
     return (try Nat.parse_decimal(above, max_digits), try Nat.parse_decimal(below, max_digits))
   }
@@ -66,8 +108,15 @@ fn parse_unsigned(text: Str) -> (Nat, Nat)? {
 
 pub fn power_of_ten(exponent: Size) -> Nat { Nat.from_u64(10).pow(exponent) }
 
+pub spec fn printed(number: Ratio) -> [u8] {
+  (above, below) = (number.numerator.value(), number.denominator.value())
+  if below == 1 { signed_decimal(above) } else { signed_decimal(above) + ['/'] + decimal(below) }
+}
+
 pub Ratio is Shown {
   fn text(self) -> Text {
+    claim result == printed(self)
+
     if @denominator == Nat.from_u64(1) { "{@numerator}" } else { "{@numerator}/{@denominator}" }
   }
 }

@@ -63,3 +63,27 @@ proof fn crosswise_is_lowest(x: Ratio, y: Ratio, left: Ratio, right: Ratio) {
     divisors.product_is_coprime(ld, rd, ln * rn)
   }
 }
+
+proof fn decimal_is_short(n: Int, digits: Int) {
+  require digits >= 1, 0 <= n < big.power(10, digits)
+  claim decimal(n).size <= digits
+
+  if n >= 10 { decimal_is_short(n / 10, digits - 1) }
+}
+
+// What's printed for a number stands for its own two terms, if they're short enough to be read.
+pub proof fn printed_is_written(number: Ratio) {
+  require number.numerator.magnitude.value() < big.power(10, max_digits)
+  require number.denominator.value() < big.power(10, max_digits)
+  claim written(printed(number))
+    == some(Fraction { above: number.numerator.value(), below: number.denominator.value() })
+
+  spec (above, below) = (number.numerator.magnitude.value(), number.denominator.value())
+  decimal_is_short(above, max_digits)
+  decimal_is_short(below, max_digits)
+  decimal_back(above)
+  decimal_back(below)
+  prove is_digits(decimal(above)) and is_digits(decimal(below))
+  spec unsigned = if below == 1 { decimal(above) } else { decimal(above) + ['/'] + decimal(below) }
+  prove written_unsigned(unsigned) == some(Fraction { above, below })
+}
