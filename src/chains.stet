@@ -33,23 +33,53 @@ spec fn follows_chain(units: Units, id: Text, day: Date, steps: [Step]) -> Bool 
   }
 }
 
+// How many steps are taken along each of two chains, with no upper limit.
+pub spec data Meeting { from: Int, to: Int }
+
+// Whether those steps bring the two units' chains to the same unit.
+pub spec fn meet(units: Units, from: Text, to: Text, day: Date, at: Meeting) -> Bool {
+  at.from >= 0
+    and at.to >= 0
+    and reached(units, from, day, at.from) is not none
+    and reached(units, from, day, at.from) == reached(units, to, day, at.to)
+}
+
+spec fn are_stored(units: Units, from: Text, to: Text) -> Bool {
+  units.contents().has(from) and units.contents().has(to)
+}
+
 pub fn connect(units: Units, from: Text, to: Text, day: Date) -> Connection {
   claim if succeeds {
     follows_chain(units, from, day, result.from)
       and follows_chain(units, to, day, result.to)
-      and reached(units, from, day, result.from.size) is not none
-      and reached(units, from, day, result.from.size) == reached(units, to, day, result.to.size)
+      and meet(units, from, to, day, Meeting { from: result.from.size, to: result.to.size })
+      and result.from.size + result.to.size <= 100
+  }
+
+  // Stored units whose chains meet within 100 definitions are connected, where they first meet.
+  claim every at: Meeting {
+    if are_stored(units, from, to) and meet(units, from, to, day, at) and at.from + at.to <= 100 {
+      succeeds and result.from.size <= at.from and result.to.size <= at.to
+    }
+  }
+
+  // A refusal gives the true reason.
+  claim (fails NoConnection.no_such_unit) == not are_stored(units, from, to)
+  claim if are_stored(units, from, to) {
+    (fails NoConnection.unrelated) == every at: Meeting { not meet(units, from, to, day, at) }
   }
 
   if not units.has(from) or not units.has(to) { fail NoConnection.no_such_unit }
   first = chain_from(units, from, day)
   second = chain_from(units, to, day)
+  proof chains_meet_at_their_ends(units, from, to, day, first, second)
   if first.end != second.end { fail NoConnection.unrelated }
 
   // The steps that the chains share would cancel out, so the factor doesn't depend on them.
   shared = count_shared(first.steps, second.steps)
   from_steps = first.steps[..first.steps.size - shared]
   to_steps = second.steps[..second.steps.size - shared]
+  proof no_earlier_meeting(units, from, to, day, first, second, shared)
   if from_steps.size + to_steps.size > max_steps { fail NoConnection.too_far }
   Connection { from: from_steps, to: to_steps }
 }
@@ -117,9 +147,14 @@ fn product(steps: [Step]) -> Positive {
 // `end` is the unit that the steps lead to, which has no definition in force.
 data Chain { steps: List<Step>, end: Text }
 
+spec fn is_whole_chain(units: Units, id: Text, day: Date, chain: Chain) -> Bool {
+  follows_chain(units, id, day, chain.steps)
+    and reached(units, id, day, chain.steps.size) == chain.end
+    and loops.defined_in(units, chain.end, day) is none
+}
+
 fn chain_from(units: Units, id: Text, day: Date) -> Chain {
-  claim follows_chain(units, id, day, result.steps)
-  claim reached(units, id, day, result.steps.size) == result.end
+  claim is_whole_chain(units, id, day, result)
 
   var steps = List<Step>(), current: Text = id
   while step_from(units, current, day) is some((step, next)) {
@@ -138,6 +173,8 @@ fn step_from(units: Units, id: Text, day: Date) -> (Step, Text)? {
   claim if result is some((step, next)) {
     step.unit == id and is_current(units, step, day) and loops.defined_in(units, id, day) == next
   }
+
+  claim if result is none { loops.defined_in(units, id, day) is none }
 
   found = units.read<(Step, Text)?>(id, unit => {
     definition = try unit.history.in_force(day)

@@ -1,5 +1,75 @@
-// Why converting to another unit and back gives the original.
+// Why two chains' ends tell where they meet, and why converting there and back gives the original.
 part of chains
+
+proof fn reaches_its_length(units: Units, id: Text, day: Date, chain: Chain, steps: Int) {
+  require is_whole_chain(units, id, day, chain)
+  claim (reached(units, id, day, steps) is not none) == (steps <= chain.steps.size)
+
+  if steps > chain.steps.size + 1 { reaches_its_length(units, id, day, chain, steps - 1) }
+}
+
+// Chains that have met stay together.
+proof fn stay_together(units: Units, from: Text, to: Text, day: Date, at: Meeting, more: Int) {
+  require meet(units, from, to, day, at), more >= 0
+  claim reached(units, from, day, at.from + more) == reached(units, to, day, at.to + more)
+
+  if more > 0 { stay_together(units, from, to, day, at, more - 1) }
+}
+
+// Chains meet if and only if they have the same end, and then only at the same distance from it.
+proof fn chains_meet_at_their_ends(
+  units: Units,
+  from: Text,
+  to: Text,
+  day: Date,
+  a: Chain,
+  b: Chain,
+) {
+  require is_whole_chain(units, from, day, a), is_whole_chain(units, to, day, b)
+  claim if a.end == b.end {
+    meet(units, from, to, day, Meeting { from: a.steps.size, to: b.steps.size })
+  }
+
+  claim every at: Meeting {
+    if meet(units, from, to, day, at) {
+      a.end == b.end and 0 <= a.steps.size - at.from == b.steps.size - at.to
+    }
+  } by {
+    reaches_its_length(units, from, day, a, at.from)
+    reaches_its_length(units, to, day, b, at.to)
+    spec (a_left, b_left) = (a.steps.size - at.from, b.steps.size - at.to)
+    stay_together(units, from, to, day, at, a_left)
+    stay_together(units, from, to, day, at, b_left)
+    reaches_its_length(units, to, day, b, at.to + a_left)
+    reaches_its_length(units, from, day, a, at.from + b_left)
+  }
+}
+
+// If the chains differ just before their last `shared` steps, they haven't met before those.
+proof fn no_earlier_meeting(
+  units: Units,
+  from: Text,
+  to: Text,
+  day: Date,
+  a: Chain,
+  b: Chain,
+  shared: Int,
+) {
+  require is_whole_chain(units, from, day, a), is_whole_chain(units, to, day, b)
+  require 0 <= shared <= min(a.steps.size, b.steps.size)
+  require shared == min(a.steps.size, b.steps.size)
+    or a.steps[a.steps.size - 1 - shared].unit != b.steps[b.steps.size - 1 - shared].unit
+  claim every at: Meeting {
+    if meet(units, from, to, day, at) {
+      a.steps.size - shared <= at.from and b.steps.size - shared <= at.to
+    }
+  } by {
+    chains_meet_at_their_ends(units, from, to, day, a, b)
+    if at.from < a.steps.size - shared {
+      stay_together(units, from, to, day, at, a.steps.size - 1 - shared - at.from)
+    }
+  }
+}
 
 // If one unit is connected to another on a day, the same steps connect the other to it.
 pub proof fn connects_back(units: Units, from: Text, to: Text, day: Date) {

@@ -6,7 +6,7 @@ spec fn stays_away(units: Units, id: Text, day: Date, steps: Int) -> Bool {
   steps <= 0 or (reached(units, id, day, steps) != id and stays_away(units, id, day, steps - 1))
 }
 
-proof fn steps_add(units: Units, id: Text, day: Date, first: Int, second: Int) {
+pub proof fn steps_add(units: Units, id: Text, day: Date, first: Int, second: Int) {
   require first >= 0, second >= 0
   claim reached(units, id, day, first + second)
     == if reached(units, id, day, first) is some(middle) {
