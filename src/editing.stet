@@ -12,9 +12,40 @@ pub type Refusal =
   | too_many_definitions
   | loops_on(Date)
 
+// Whether nothing has changed but the definition of `id` that starts on `start`, and its revision.
+spec fn only_edits(was: Units, units: Units, id: Text, start: Date) -> Bool {
+  units.differs_only_at(was, id)
+    and was.row(id) is some(before)
+    and units.row(id) is some(after)
+    and after.name == before.name
+    and after.region == before.region
+    and after.history.differs_only_on(before.history, start)
+    and after.history.revision > before.history.revision
+}
+
+// Whether a history has no room for a definition with this start, as an addition or a correction.
+spec fn is_full(history: History, start: Date) -> Bool {
+  history.definitions.size + (if history.starts_on(start) { 0 } else { 1 }) > 200
+}
+
 // Adds a definition to the unit `id`, or corrects the one that has the same start.
 pub fn define(edit units: Units, id: Str, definition: Definition) {
   claim if succeeds and has_no_loops(old units) { has_no_loops(units) }
+  claim if fails Refusal.loops_on(day) { loops.first_loops_on(units, id, day) }
+  claim if (old units).row(id) is some(was) {
+    if (old units).row(definition.unit) is none {
+      fails Refusal.unknown_reference
+    } else if is_full(was.history, definition.start) {
+      fails Refusal.too_many_definitions
+    } else {
+      (succeeds or fails Refusal.loops_on(_))
+        and only_edits(old units, units, id, definition.start)
+        and units.row(id) is some(now)
+        and now.history.definitions.has(definition)
+    }
+  } else {
+    fails Refusal.no_such_unit
+  }
 
   unit = units.get(id) else fail Refusal.no_such_unit
   if not units.has(definition.unit) { fail Refusal.unknown_reference }
@@ -26,6 +57,19 @@ pub fn define(edit units: Units, id: Str, definition: Definition) {
 // Removes a definition. That can make a loop too, since its predecessor then covers more days.
 pub fn withdraw(edit units: Units, id: Str, start: Date) {
   claim if succeeds and has_no_loops(old units) { has_no_loops(units) }
+  claim if fails Refusal.loops_on(day) { loops.first_loops_on(units, id, day) }
+  claim if (old units).row(id) is some(was) {
+    if not was.history.starts_on(start) {
+      fails Refusal.no_such_definition
+    } else {
+      (succeeds or fails Refusal.loops_on(_))
+        and only_edits(old units, units, id, start)
+        and units.row(id) is some(now)
+        and not now.history.starts_on(start)
+    }
+  } else {
+    fails Refusal.no_such_unit
+  }
 
   unit = units.get(id) else fail Refusal.no_such_unit
   if not unit.history.has_start(start) { fail Refusal.no_such_definition }
@@ -39,7 +83,7 @@ fn put_without_loops(edit units: Units, id: Str, take unit: Unit) {
   claim units.differs_only_at(old units, id) and identical(units.row(id), some(old unit))
 
   // An edit is only refused for a day on which it really makes a loop.
-  claim if fails Refusal.loops_on(day) { loops.loops_back(units, id, day) }
+  claim succeeds or (fails Refusal.loops_on(day) and loops.first_loops_on(units, id, day))
 
   units.put(id, unit)
   if loops.first_loop(units, id) is some(day) { fail Refusal.loops_on(day) }

@@ -1,4 +1,6 @@
 // One unit's dated definitions, and which of them is in force on a day.
+part proofs/history
+
 import time { Date }
 import server/store
 import ./ratio { Ratio }
@@ -47,7 +49,14 @@ pub fn History.in_force(self, day: Date) -> read Definition? {
 }
 
 // The first day after `day` on which a definition starts. The one in force on `day` ends there.
-pub fn History.next_start(self, day: Date) -> Date? { @definitions.get(@count_started(day))?.start }
+pub fn History.next_start(self, day: Date) -> Date? {
+  claim if result is some(next) { day < next and @starts_on(next) }
+  claim every other in @definitions {
+    not (day < other.start and is_within(other.start, day, result))
+  }
+
+  @definitions.get(@count_started(day))?.start
+}
 
 // Whether `day` is from `start` up to but not including `end`, where none stands for never.
 pub spec fn is_within(day: Date, start: Date, end: Date?) -> Bool {
@@ -65,17 +74,31 @@ pub fn History.next_relink(self, day: Date) -> Date? {
   @definitions[@count_started(day)..].first_where(later => later.unit != unit)?.start
 }
 
-pub fn History.has_start(self, day: Date) -> Bool { @in_force(day)?.start == day }
+pub spec fn History.starts_on(self, day: Date) -> Bool {
+  any definition in @definitions { definition.start == day }
+}
+
+pub fn History.has_start(self, day: Date) -> Bool {
+  claim result == @starts_on(day)
+
+  @in_force(day)?.start == day
+}
+
+// Whether this has the same definitions as `was`, apart from any that start on `start`.
+pub spec fn History.differs_only_on(self, was: History, start: Date) -> Bool {
+  (every other in was.definitions { other.start == start or @definitions.has(other) })
+    and every other in @definitions { other.start == start or was.definitions.has(other) }
+}
 
 // Adds a definition, or replaces the one that has the same start.
 pub fn History.with_definition(self, take definition: Definition) -> History {
   claim result.definitions.has(definition) and result.revision > @revision
-  claim every other in @definitions {
-    if other.start != definition.start { result.definitions.has(other) }
-  }
-
+  claim result.differs_only_on(self, definition.start)
   claim every kept in result.definitions { kept == definition or @definitions.has(kept) }
+  claim result.definitions.size
+    == @definitions.size + if @starts_on(definition.start) { 0 } else { 1 }
 
+  proof splits_at(self, definition.start)
   earlier = @definitions.filter(each => each.start < definition.start)
   later = @definitions.filter(each => each.start > definition.start)
   History { definitions: earlier + [definition] + later, revision: @revision + 1 }
@@ -83,12 +106,8 @@ pub fn History.with_definition(self, take definition: Definition) -> History {
 
 // Removes the definition that has this start, so that its predecessor covers its days too.
 pub fn History.without_definition(self, start: Date) -> History {
-  claim result.revision > @revision
-  claim every other in @definitions {
-    if other.start != start { result.definitions.has(other) }
-  }
-
-  claim every kept in result.definitions { kept.start != start and @definitions.has(kept) }
+  claim not result.starts_on(start) and result.revision > @revision
+  claim result.differs_only_on(self, start)
 
   History { definitions: @definitions.filter(each => each.start != start), revision: @revision + 1 }
 }

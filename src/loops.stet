@@ -29,6 +29,12 @@ pub spec fn loops_back(units: Units, id: Text, day: Date) -> Bool {
   }
 }
 
+pub spec fn first_loops_on(units: Units, id: Text, day: Date) -> Bool {
+  loops_back(units, id, day) and every other: Date {
+    if other < day { not loops_back(units, id, other) }
+  }
+}
+
 pub spec fn has_no_loops(units: Units) -> Bool {
   every id: Text {
     every day: Date { not loops_back(units, id, day) }
