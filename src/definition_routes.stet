@@ -8,7 +8,7 @@ import ./editing { Refusal }
 import ./history { Definition, Factor, History, max_definitions }
 import ./ratio
 import ./state { database, State }
-import ./units { UnitId }
+import ./units { UnitId, Units }
 
 pub fn add_routes(edit router: http.Router<Text>) {
   router.read("GET /units/:id/definitions", list)
@@ -45,17 +45,30 @@ fn define(
   start: Date,
   new: NewDefinition,
 ) -> Response {
+  database.write(request, editor, (state, _) => {
+    save_definition(edit state.units, id, start, new)
+    http.json_of(200, history_view(state, id))
+  })
+}
+
+fn save_definition(edit units: Units, id: Str, start: Date, new: NewDefinition) {
+  // What's saved is what the editor wrote.
+  claim if succeeds {
+    editing.only_edits(old units, units, id, start)
+      and units.row(id) is some(now)
+      and any saved in now.history.definitions {
+        saved.start == start and saved.unit == new.unit and saved.factor.is_written_as(new.factor)
+      }
+  }
+
   factor = error.check_field(
     "factor",
     parse_factor(new.factor),
     "must be a positive number, such as 64, 7/2 or 0.568, whose terms have at most 40 digits",
   )
 
-  database.write(request, editor, (state, _) => {
-    definition = Definition { start, factor, unit: new.unit }
-    editing.define(edit state.units, id, definition) catch refusal { fail to_error(refusal) }
-    http.json_of(200, history_view(state, id))
-  })
+  definition = Definition { start, factor, unit: new.unit }
+  editing.define(edit units, id, definition) catch refusal { fail to_error(refusal) }
 }
 
 fn parse_factor(text: Str) -> Factor? { Factor.of(try ratio.parse(text)) }

@@ -3,7 +3,7 @@
 import time { Date }
 import ./history { Definition, History, max_definitions }
 import ./loops { has_no_loops }
-import ./units { Unit, Units }
+import ./units { Unit, Units, has_sound_definitions }
 
 pub type Refusal =
   | no_such_unit
@@ -13,7 +13,7 @@ pub type Refusal =
   | loops_on(Date)
 
 // Whether nothing has changed but the definition of `id` that starts on `start`, and its revision.
-spec fn only_edits(was: Units, units: Units, id: Text, start: Date) -> Bool {
+pub spec fn only_edits(was: Units, units: Units, id: Text, start: Date) -> Bool {
   units.differs_only_at(was, id)
     and was.row(id) is some(before)
     and units.row(id) is some(after)
@@ -30,6 +30,8 @@ spec fn is_full(history: History, start: Date) -> Bool {
 
 // Adds a definition to the unit `id`, or corrects the one that has the same start.
 pub fn define(edit units: Units, id: Str, definition: Definition) {
+  proved require definition.factor.is_lowest()
+  claim if has_sound_definitions(old units) { has_sound_definitions(units) }
   claim if succeeds and has_no_loops(old units) { has_no_loops(units) }
   claim if fails Refusal.loops_on(day) { loops.first_loops_on(units, id, day) }
   claim if (old units).row(id) is some(was) {
@@ -56,6 +58,7 @@ pub fn define(edit units: Units, id: Str, definition: Definition) {
 
 // Removes a definition. That can make a loop too, since its predecessor then covers more days.
 pub fn withdraw(edit units: Units, id: Str, start: Date) {
+  claim if has_sound_definitions(old units) { has_sound_definitions(units) }
   claim if succeeds and has_no_loops(old units) { has_no_loops(units) }
   claim if fails Refusal.loops_on(day) { loops.first_loops_on(units, id, day) }
   claim if (old units).row(id) is some(was) {

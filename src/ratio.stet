@@ -44,15 +44,16 @@ pub fn one() -> Positive {
 
 // Reads a whole number, a fraction or a decimal, as in "64", "-7/2" or "0.568".
 pub fn parse(text: Str) -> Ratio? {
-  claim if result is some(number) { number.is_lowest() }
-  claim match written(text) {
-    some(value) => result is some(number) and number.is_fraction(value.above, value.below)
-    none => result is none
-  }
+  claim if result is some(number) { number.is_written_as(text) and number.is_lowest() }
+  claim (result is none) == (written(text) is none)
 
   (numerator, denominator) = try parse_unsigned(text.trim_prefix("-"))
   if denominator.is_zero() { return none }
   reduced(Integer.from_sign_and_magnitude(text.starts_with("-"), numerator), denominator)
+}
+
+pub spec fn Ratio.is_written_as(self, text: [u8]) -> Bool {
+  written(text) is some(value) and @is_fraction(value.above, value.below)
 }
 
 pub spec data Fraction { above: Int, below: Int }

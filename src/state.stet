@@ -2,12 +2,13 @@
 import server/saved_state { Tx }
 import server/store
 import ./loops { has_no_loops }
-import ./units { Units }
+import ./units { Units, has_sound_definitions }
 
 pub type State { pub units: Units = store.Table() }
 pub State is store.Tables
 
 pub proof fn new_state_has_no_loops() { claim has_no_loops(State {}.units) }
+pub proof fn new_state_is_sound() { claim has_sound_definitions(State {}.units) }
 
 pub const database = saved_state.Database<State>.new()
 
@@ -42,9 +43,12 @@ pub State is saved_state.Stored {
     kept_revised = tx.keeps_rule("a redefined unit gets a higher revision", revised)
     proved require kept_revised
 
-    // `editing` searches for loops, and this shows that no change gets around it.
+    // `editing` searches for loops and checks each definition. These show that no change gets
+    // around it.
     if not tx.skips_proof {
       proved require if has_no_loops(before.units) { has_no_loops(units) }
+      proved require if has_sound_definitions(before.units) { has_sound_definitions(units) }
+      proved require if has_sound_definitions(before.units) { references_exist }
     }
   }
 }

@@ -15,6 +15,17 @@ pub data Unit { name: Label, region: Label, history: History = History() }
 // Every unit, by its id.
 pub type Units = store.Table<Text, Unit>
 
+// Whether every definition refers to a stored unit, and has its factor in lowest terms.
+pub spec fn has_sound_definitions(units: Units) -> Bool {
+  every id: Text {
+    if units.row(id) is some(unit) {
+      every definition in unit.history.definitions {
+        units.row(definition.unit) is not none and definition.factor.is_lowest()
+      }
+    }
+  }
+}
+
 fn is_unit_id(text: Str) -> Bool {
   1 <= text.size <= 64
     and not text.starts_with("-")
