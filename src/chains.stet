@@ -6,7 +6,7 @@ import time { Date }
 import ./history { Factor }
 import ./loops { reached }
 import ./ratio { Positive, Ratio }
-import ./units { Units }
+import ./units { Units, has_sound_definitions }
 
 // With `max_factor_digits`, this keeps a derived factor's terms within `ratio.max_digits`.
 pub const max_steps = 100
@@ -16,6 +16,8 @@ pub data Step { unit: Text, revision: Int, factor: Factor }
 
 // The chains from two units, each as far as the first unit that they share.
 pub data Connection is Json { from: List<Step>, to: List<Step> }
+
+pub spec fn Connection.reverse(self) -> Connection { Connection { from: @to, to: @from } }
 
 pub type NoConnection = no_such_unit | unrelated | too_far
 
@@ -63,6 +65,10 @@ pub fn connect(units: Units, from: Text, to: Text, day: Date) -> Connection {
     }
   }
 
+  claim if succeeds and has_sound_definitions(units) {
+    are_lowest(result.from) and are_lowest(result.to)
+  }
+
   // A refusal gives the true reason.
   claim (fails NoConnection.no_such_unit) == not are_stored(units, from, to)
   claim if are_stored(units, from, to) {
@@ -84,12 +90,19 @@ pub fn connect(units: Units, from: Text, to: Text, day: Date) -> Connection {
   Connection { from: from_steps, to: to_steps }
 }
 
+// Whether `factor` is the product of the first unit's steps, divided by that of the second's.
+pub spec fn Connection.has_factor(self, factor: Ratio) -> Bool {
+  factor.is_fraction(numerators(@from) * denominators(@to), denominators(@from) * numerators(@to))
+    and if are_lowest(@from) and are_lowest(@to) { factor.is_lowest() }
+}
+
+pub spec fn are_lowest(steps: [Step]) -> Bool {
+  every step in steps { step.factor.is_lowest() }
+}
+
 // How many of the second unit make one of the first.
 pub fn Connection.factor(self) -> Positive {
-  claim result.is_fraction(
-    numerators(@from) * denominators(@to),
-    denominators(@from) * numerators(@to),
-  )
+  claim @has_factor(result)
 
   (up, down) = (product(@from), ratio.inverse(product(@to)))
   factor = up.times(down)
@@ -122,11 +135,13 @@ spec fn denominators(steps: [Step]) -> Int {
 
 fn product(steps: [Step]) -> Positive {
   claim result.is_fraction(numerators(steps), denominators(steps))
+  claim if are_lowest(steps) { result.is_lowest() }
 
   var total: Positive = ratio.one()
   for at, step in steps {
     // Reducing the total at each step doesn't change its value.
     invariant total.is_fraction(numerators(steps[..at]), denominators(steps[..at]))
+    invariant if are_lowest(steps) { total.is_lowest() }
 
     spec before = total
     total = total.times(step.factor)

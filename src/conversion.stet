@@ -1,26 +1,51 @@
 // The route that converts a quantity as it stood on a day.
+part proofs/conversion
+
+import big { Nat }
 import error
 import json { Json }
 import time { Date }
 import server/http { Anyone, Request, Response }
+import server/saved_state
 import server/verbs { Verbs }
-import ./chains { NoConnection, max_steps }
+import ./chains { Connection, NoConnection, max_steps }
 import ./factors
 import ./ratio { Positive, Ratio }
-import ./state { database }
+import ./state { State, database }
+import ./units { Units, has_sound_definitions }
 
 pub fn add_routes(edit router: http.Router<Text>) { router.read("GET /convert", convert) }
 
-const quantity_bound = ratio.power_of_ten(ratio.max_digits)
+// The least number that has too many digits. A proof only knows a constant this large by its type.
+type Bound { number: Nat }
+  claim @number.value() == big.power(10, ratio.max_digits)
+
+fn Bound.new() -> Bound { Bound { number: ratio.power_of_ten(ratio.max_digits) } }
+
+const quantity_bound = Bound()
 
 // A result has to be a Quantity too, or it couldn't be sent in again to be converted back.
-type Quantity = Ratio where it.has_terms_below(quantity_bound)
+type Quantity = Ratio where it.has_terms_below(quantity_bound.number)
 
-fn parse_quantity(text: Str) -> Quantity? { Quantity.of(try ratio.parse(text)) }
+fn parse_quantity(text: Str) -> Quantity? {
+  claim if result is some(quantity) { quantity.is_written_as(text) and quantity.is_lowest() }
+
+  Quantity.of(try ratio.parse(text))
+}
 
 // Returns none if the result is too large.
 fn scale(quantity: Quantity, factor: Positive) -> Quantity? {
   claim if result is some(scaled) { scaled.is_product(quantity, factor) }
+  claim every exact: Quantity {
+    if quantity.is_lowest()
+        and factor.is_lowest()
+        and exact.is_lowest()
+        and exact.is_product(quantity, factor) {
+      result == exact
+    }
+  } by {
+    ratio.lowest_product_is_unique(exact, quantity.times(factor), quantity, factor)
+  }
 
   Quantity.of(quantity.times(factor))
 }
@@ -29,6 +54,33 @@ data Wanted is http.Query { quantity: Text, from: Text, to: Text, date: Date }
 data Converted is Json { quantity: Text, unit: Text, date: Date, factor: Text, derived_at: Moment }
 
 fn convert(_: Anyone, request: Request, wanted: Wanted) -> Response {
+  // The factor is asked for by the connection between the units, on the day, that were wanted.
+  claim before factors.derive(connection) {
+    any chains.connect(_, from, to, day) returned found {
+      found == connection and from == wanted.from and to == wanted.to and day == wanted.date
+    }
+  }
+
+  // The reply has that factor, and the quantity multiplied by it.
+  claim before http.json_of<Converted>(_, reply) {
+    last factors.derive returned derived
+      and parse_quantity(wanted.quantity) is some(quantity)
+      and scale(quantity, derived.factor) is some(converted)
+      and reply.quantity == ratio.printed(converted)
+      and reply.factor == ratio.printed(derived.factor)
+      and reply.unit == wanted.to
+      and reply.date == wanted.date
+  }
+
+  // The route has no reasons of its own to refuse, but an unreadable quantity and too large a
+  // result.
+  claim if parse_quantity(wanted.quantity) is some(quantity) {
+    saved_state.Database<State>.read<Connection> failed _
+      or factors.derive failed _
+      or (last factors.derive returned derived
+        and succeeds == (scale(quantity, derived.factor) is not none))
+  }
+
   quantity = error.check_field(
     "quantity",
     parse_quantity(wanted.quantity),

@@ -17,6 +17,8 @@ pub Deriver is cached.Source {
   name = "derived_factors"
   ttl = 24h
   fn answer(self, connection: Connection) -> Derived {
+    claim succeeds and connection.has_factor(result.factor)
+
     Derived { factor: connection.factor(), at: Clock.now() }
   }
 }
@@ -25,4 +27,15 @@ pub type Cache = cached.Cache<Deriver>
 
 pub fn new_cache() -> Cache { cached.new(Deriver {}) }
 
-pub fn derive(connection: Connection) -> Derived { Given<Cache>.get().ask(connection) }
+pub fn derive(connection: Connection) -> Derived {
+  claim if succeeds {
+    any cached.Cache<Deriver>.ask(_, asked) returned answer {
+      asked == connection and answer == result
+    }
+  }
+
+  // The library claims nothing of what its cache gives back, so each call in a test checks that.
+  tested claim if succeeds { result.factor == connection.factor() }
+
+  Given<Cache>.get().ask(connection)
+}

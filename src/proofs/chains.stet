@@ -74,25 +74,25 @@ proof fn no_earlier_meeting(
 // If one unit is connected to another on a day, the same steps connect the other to it.
 pub proof fn connects_back(units: Units, from: Text, to: Text, day: Date) {
   claim if connect(units, from, to, day) returns there {
-    connect(units, to, from, day) == Connection { from: there.to, to: there.from }
+    connect(units, to, from, day) == there.reverse()
   }
 }
 
-// Converting a quantity by a connection, and then by its reverse, gives its value again. This is
-// only here to be proved, and the service never calls it.
-pub fn round_trip(quantity: Ratio, there: Connection) -> Ratio {
-  claim result.is_fraction(quantity.numerator.value(), quantity.denominator.value())
+// Multiplying by a connection's factor, and then by its reverse's, gives the first value again.
+pub proof fn reverse_undoes(
+  there: Connection,
+  out: Ratio,
+  back: Ratio,
+  quantity: Ratio,
+  converted: Ratio,
+) {
+  require there.has_factor(out), there.reverse().has_factor(back)
+  require converted.is_product(quantity, out)
+  claim quantity.is_product(converted, back)
 
-  (out, back) = (there.factor(), Connection { from: there.to, to: there.from }.factor())
-  converted = quantity.times(out)
-  restored = converted.times(back)
   spec (n, d) = (quantity.numerator.value(), quantity.denominator.value())
   spec above = numerators(there.from) * denominators(there.to)
   spec below = denominators(there.from) * numerators(there.to)
-
-  // The value is multiplied by above/below, and then by below/above.
-  proof ratio.product_is_exact(converted, quantity, n, d, out, above, below)
-  proof ratio.product_is_exact(restored, converted, n * above, d * below, back, below, above)
-  proof ratio.same_fraction(restored, n * above * below, d * below * above, n, d)
-  restored
+  ratio.product_is_exact(converted, quantity, n, d, out, above, below)
+  ratio.inverse_undoes(quantity, converted, back, above, below)
 }

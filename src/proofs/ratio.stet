@@ -87,3 +87,25 @@ pub proof fn printed_is_written(number: Ratio) {
   spec unsigned = if below == 1 { decimal(above) } else { decimal(above) + ['/'] + decimal(below) }
   prove written_unsigned(unsigned) == some(Fraction { above, below })
 }
+
+// If y is x times a/b, then x is y times b/a.
+pub proof fn inverse_undoes(x: Ratio, y: Ratio, back: Ratio, a: Int, b: Int) {
+  require y.is_fraction(x.numerator.value() * a, x.denominator.value() * b), back.is_fraction(b, a)
+  claim x.is_product(y, back)
+
+  spec (xn, xd) = (x.numerator.value(), x.denominator.value())
+  spec (yn, yd) = (y.numerator.value(), y.denominator.value())
+  spec (bn, bd) = (back.numerator.value(), back.denominator.value())
+  prove xn * (yd * bd) * a == yn * xd * b * bd
+  prove xn * (yd * bd) * a == yn * bn * xd * a
+}
+
+pub proof fn lowest_product_is_unique(a: Ratio, b: Ratio, x: Ratio, y: Ratio) {
+  require a.is_lowest(), a.is_product(x, y), b.is_lowest(), b.is_product(x, y)
+  claim a == b
+
+  spec (above, below) =
+    (x.numerator.value() * y.numerator.value(), x.denominator.value() * y.denominator.value())
+  same_fraction(a, above, below, b.numerator.value(), b.denominator.value())
+  lowest_is_unique(a, b)
+}
