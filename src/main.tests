@@ -228,6 +228,24 @@ test "when three editors each add one link of a loop at once, just one is refuse
   })
 }
 
+test "of a withdrawal and a definition that make a loop together, just one is refused" {
+  with_server(() => {
+    editor = log_in("admin")
+    add_measures(editor)
+    statuses = simulate(only: [], () => tasks.map_index(2, i => {
+      if i == 0 {
+        return editor.delete("/units/bushel/definitions/1826-01-01").status()
+      }
+
+      define(editor, "pint", "1850-01-01", "1/64", "bushel").status()
+    }))
+
+    expect statuses == [204, 409] or statuses == [409, 200]
+    expected = if statuses[0] == 204 { "176/5" } else { "454609/12500" }
+    expect convert("1", "bushel", "litre", "1850-01-01").text_at("quantity") == expected
+  })
+}
+
 test "anyone converts a quantity as it stood on a day, and back again" {
   with_server(() => {
     add_measures(log_in("admin"))
@@ -424,6 +442,10 @@ test "edits and conversions agree with a plain model" (edits: [Edit; 12], watche
     for change in edits {
       expect send_edit(editor, change).status() == expected.apply(change)
       expect_same_factors(expected, watched)
+      for name in Name.all {
+        listed = anonymous().get("/units/{name}/definitions").json_at("definitions")
+        expect listed == expected.listing(name)
+      }
     }
   })
 }
@@ -452,6 +474,39 @@ test "whatever fails, an acknowledged definition is kept, and conversions follow
     // An editor who got no reply sends the definition again.
     for i in 0..3 { expect add_gill_definition(editor, i).status() == 200 }
     expect anonymous().get("/units/gill/definitions").int_at("definitions.size") == 4
+  })
+}
+
+test "whatever fails, the other acknowledged edits are kept, and a refused one never is" {
+  with_server(() => {
+    editor = log_in("admin")
+    add_measures(editor)
+    expect convert("1", "bushel", "litre", "1900-01-01").text_at("quantity") == "454609/12500"
+    replies = simulate(() => tasks.map_index(4, i => match i {
+      0 => editor.delete("/units/bushel/definitions/1826-01-01")
+      1 => define(editor, "litre", "1900-01-01", "2", "pint")
+      2 => add_unit(editor, "peck")
+      else => editor.put("/units/pint", `{"name":"Corn pint","region":"Kent"}`)
+    }))
+
+    // The conversion was remembered before the withdrawal, which may have been saved with no reply.
+    is_withdrawn = not anonymous().get("/units/bushel/definitions").contains("gallon")
+    expect convert("1", "bushel", "litre", "1900-01-01").text_at("quantity")
+      == if is_withdrawn { "176/5" } else { "454609/12500" }
+
+    power_loss()
+    start([])
+    if replies[0].end is :status(204) {
+      expect is_withdrawn and not anonymous().get("/units/bushel/definitions").contains("gallon")
+    }
+
+    expect anonymous().get("/units/litre/definitions").int_at("definitions.size") == 0
+    if replies[2].end is :status(201) { expect anonymous().get("/units/peck").status() == 200 }
+    if replies[3].end is :status(200) {
+      expect anonymous().get("/units/pint").text_at("name") == "Corn pint"
+    }
+
+    expect convert("20", "pint", "litre", "1900-01-01").text_at("quantity") == "11"
   })
 }
 

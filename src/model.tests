@@ -30,11 +30,28 @@ pub fn Model.apply(edit self, change: Edit) -> Int {
   if change is :define(_) { 200 } else { 204 }
 }
 
+// The unit's definitions, as the service should list them.
+pub fn Model.listing(self, unit: Name) -> Text {
+  entries = @entries.filter(entry => entry.unit == unit).sorted_by(entry => entry.start)
+  var items = List<Text>()
+  for i, entry in entries {
+    until = entries.get(i + 1).map(next => "\"1700-01-0{next.start}\"") else "null"
+    factor = in_lowest_terms(entry.numerator, entry.denominator)
+    days = "\"start\":\"1700-01-0{entry.start}\",\"until\":{until}"
+    items.push("\{{days},\"factor\":\"{factor}\",\"unit\":\"{entry.of}\"}")
+  }
+
+  "[{items.join(",")}]"
+}
+
 // How many of `to` make one of `from`, or none if nothing says.
 pub fn Model.factor(self, from: Name, to: Name, day: Int) -> Text? {
   (a, b) = (try @size_of(from, day), try @size_of(to, day))
   if a.base != b.base { return none }
-  (above, below) = (a.numerator * b.denominator, a.denominator * b.numerator)
+  in_lowest_terms(a.numerator * b.denominator, a.denominator * b.numerator)
+}
+
+fn in_lowest_terms(above: Int, below: Int) -> Text {
   common = above.gcd(below)
   if below == common { "{above / common}" } else { "{above / common}/{below / common}" }
 }
