@@ -141,7 +141,6 @@ fn product(steps: [Step]) -> Positive {
   for at, step in steps {
     // Reducing the total at each step doesn't change its value.
     invariant total.is_fraction(numerators(steps[..at]), denominators(steps[..at]))
-    invariant if are_lowest(steps) { total.is_lowest() }
 
     spec before = total
     total = total.times(step.factor)

@@ -52,6 +52,7 @@ fn gcd(first: Nat, second: Nat) -> Nat {
   var a = copy first, b = copy second
   proof divisors_are_own(a.value(), b.value())
   while not b.is_zero() {
+    // No step changes the common divisors, so they're all divisors of `a` once `b` is 0.
     invariant same_divisors(first.value(), second.value(), a.value(), b.value())
     decreases b.value()
 

@@ -35,13 +35,9 @@ proof fn chains_meet_at_their_ends(
       a.end == b.end and 0 <= a.steps.size - at.from == b.steps.size - at.to
     }
   } by {
+    // From where they meet, the second chain goes just as far as the first has left to go.
     reaches_its_length(units, from, day, a, at.from)
-    reaches_its_length(units, to, day, b, at.to)
-    spec (a_left, b_left) = (a.steps.size - at.from, b.steps.size - at.to)
-    stay_together(units, from, to, day, at, a_left)
-    stay_together(units, from, to, day, at, b_left)
-    reaches_its_length(units, to, day, b, at.to + a_left)
-    reaches_its_length(units, from, day, a, at.from + b_left)
+    stay_together(units, from, to, day, at, a.steps.size - at.from)
   }
 }
 

@@ -53,32 +53,10 @@ proof fn reversible_step(a: Int, b: Int, p: Int, q: Int, r: Int, s: Int, c: Int,
   combines_by(b, -determinant * r * c_sign, c, determinant * p * d_sign, d)
 }
 
-proof fn divides_exactly(n: Int, divisor: Int) {
-  require n >= 0, divisor > 0, combines(n, divisor, 0)
-  claim n / divisor * divisor == n
-
-  prove every w: Weights {
-    if is_sum(n, w, divisor, 0) { n / divisor * divisor == n }
-  } by {
-    division_is_unique(n, divisor, w.x, 0)
-  }
-}
-
 proof fn quotients_are_coprime(a: Int, b: Int, common: Int) {
   require a >= 0, b > 0, common >= 0, same_divisors(a, b, common, 0)
   claim common > 0 and a / common * common == a and b / common * common == b
   claim are_coprime(a / common, b / common)
-
-  prove common > 0
-
-  divides_exactly(a, common)
-  divides_exactly(b, common)
-  prove every w: Weights {
-    if is_sum(common, w, a, b) { are_coprime(a / common, b / common) }
-  } by {
-    prove (w.x * (a / common) + w.y * (b / common)) * common == common
-    combines_by(1, w.x, a / common, w.y, b / common)
-  }
 }
 
 proof fn shifted_is_short(n: Int, bits: Int, shift: Int) {
@@ -87,8 +65,6 @@ proof fn shifted_is_short(n: Int, bits: Int, shift: Int) {
 
   big.power_of_two_is_monotonic(bits, shift + leading_bits)
   big.exponents_add(2, shift, leading_bits)
-  big.power_of_two_is_shift(leading_bits)
-  quotient_bound(n, big.power(2, shift), 1 << leading_bits)
 }
 
 pub proof fn one_is_coprime(n: Int) {
@@ -148,11 +124,8 @@ pub proof fn divisors_are_coprime(a: Int, b: Int, c: Int, d: Int) {
   combines_by(0, 0, a, 0, b)
   combines_through(c, a, 0, a, b)
   combines_through(d, b, 0, a, b)
+
+  // 1 is made of c and d, which are made of a and b.
   combines_through(1, c, d, a, b)
   coprime_either_way(a, b)
-}
-
-pub proof fn divisor_is_no_larger(divisor: Int, n: Int) {
-  require divides(divisor, n), divisor > 0, n > 0
-  claim divisor <= n
 }

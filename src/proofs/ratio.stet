@@ -21,9 +21,6 @@ pub proof fn product_is_exact(product: Ratio, x: Ratio, a: Int, b: Int, y: Ratio
 pub proof fn lowest_has_least_denominator(x: Ratio, above: Int, below: Int) {
   require x.is_lowest(), x.is_fraction(above, below)
   claim x.denominator.value() <= below
-
-  divisors.lowest_terms_divide(x.numerator.value(), x.denominator.value(), above, below)
-  divisors.divisor_is_no_larger(x.denominator.value(), below)
 }
 
 // A value has just one form in lowest terms.
@@ -56,10 +53,20 @@ proof fn crosswise_is_lowest(x: Ratio, y: Ratio, left: Ratio, right: Ratio) {
   if x.is_lowest() and y.is_lowest() {
     divisors.lowest_terms_divide(ln, ld, xn, yd)
     divisors.lowest_terms_divide(rn, rd, yn, xd)
+
+    // ln and rd divide x's terms.
     divisors.divisors_are_coprime(ln, rd, xn, xd)
+
+    // rn and ld divide y's.
     divisors.divisors_are_coprime(rn, ld, yn, yd)
+
+    // So the numerator is coprime to ld,
     divisors.product_is_coprime(ln, rn, ld)
+
+    // and to rd,
     divisors.product_is_coprime(ln, rn, rd)
+
+    // and so to their product.
     divisors.product_is_coprime(ld, rd, ln * rn)
   }
 }
@@ -81,9 +88,12 @@ pub proof fn printed_is_written(number: Ratio) {
   spec (above, below) = (number.numerator.magnitude.value(), number.denominator.value())
   decimal_is_short(above, max_digits)
   decimal_is_short(below, max_digits)
+
+  // The numerator's digits give it back,
   decimal_back(above)
+
+  // and so do the denominator's.
   decimal_back(below)
-  prove is_digits(decimal(above)) and is_digits(decimal(below))
   spec unsigned = if below == 1 { decimal(above) } else { decimal(above) + ['/'] + decimal(below) }
   prove written_unsigned(unsigned) == some(Fraction { above, below })
 }
@@ -92,12 +102,6 @@ pub proof fn printed_is_written(number: Ratio) {
 pub proof fn inverse_undoes(x: Ratio, y: Ratio, back: Ratio, a: Int, b: Int) {
   require y.is_fraction(x.numerator.value() * a, x.denominator.value() * b), back.is_fraction(b, a)
   claim x.is_product(y, back)
-
-  spec (xn, xd) = (x.numerator.value(), x.denominator.value())
-  spec (yn, yd) = (y.numerator.value(), y.denominator.value())
-  spec (bn, bd) = (back.numerator.value(), back.denominator.value())
-  prove xn * (yd * bd) * a == yn * xd * b * bd
-  prove xn * (yd * bd) * a == yn * bn * xd * a
 }
 
 pub proof fn lowest_product_is_unique(a: Ratio, b: Ratio, x: Ratio, y: Ratio) {
