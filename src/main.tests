@@ -129,6 +129,14 @@ test "an editor changes their password and logs out" {
   })
 }
 
+test "an editor whose new password is too short is told how long it has to be" {
+  with_server(() => {
+    refusal = log_in("admin").post("/password", `{"old_password":"admin password","password":"x"}`)
+    expect refusal.text_at("message")
+      == "The password is too short. It needs at least 8 characters."
+  })
+}
+
 test "editors add, correct and withdraw definitions, in any order" {
   with_server(() => {
     editor = log_in("admin")
