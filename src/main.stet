@@ -34,10 +34,15 @@ fn sign_in(request: http.SignInRequest) -> auth.SignIn<Text> {
 
 // Like `http.coded_errors`, but the values that come with an error's sentence are fields too.
 fn error_response(request: http.Request, failure: error.Error) -> http.Response {
-  (message, values) = failure.sentence() else return http.coded_errors(request, failure)
+  body = body_with_sentence(failure) else return http.coded_errors(request, failure)
+  http.json(failure.status, body)
+}
+
+fn body_with_sentence(failure: error.Error) -> Text? {
+  (message, values) = try failure.sentence()
   var body = json.object().put("error", failure.client_code()).put("message", message)
   for (name, value) in values { body = body.put(name, value) }
-  http.json(failure.status, body.finish())
+  body.finish()
 }
 
 fn main() {

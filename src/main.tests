@@ -2,6 +2,7 @@
 import csv
 import json
 import tasks
+import time
 import server/access_test { Customer }
 import server/request_search
 import server/scenarios { Reply, TestClient, anonymous, as_user, power_loss, start, wait }
@@ -135,6 +136,19 @@ test "an editor whose new password is too short is told how long it has to be" {
     expect refusal.text_at("message")
       == "The password is too short. It needs at least 8 characters."
   })
+}
+
+test "a refusal's values are in its message, and are fields too" (limit: Int, day: time.Date) {
+  refusal = error.with_sentence(
+    error.conflict(code: "full"),
+    `On {date} the limit of {limit} was reached. Remove one of the {limit}.`,
+    [("limit", "{limit}"), ("date", "{day}")],
+  )
+
+  message = "On {day} the limit of {limit} was reached. Remove one of the {limit}."
+  expected = json.object().put("error", "full").put("message", message)
+  expect body_with_sentence(refusal)
+    == expected.put("limit", "{limit}").put("date", "{day}").finish()
 }
 
 test "editors add, correct and withdraw definitions, in any order" {
