@@ -39,7 +39,9 @@ fn error_response(request: http.Request, failure: error.Error) -> http.Response 
 }
 
 fn body_with_sentence(failure: error.Error) -> Text? {
-  (message, values) = try failure.sentence()
+  (sentence, values) = try failure.sentence()
+  var message = copy sentence
+  for (name, value) in values { message = message.replace("\{{name}}", value) }
   var body = json.object().put("error", failure.client_code()).put("message", message)
   for (name, value) in values { body = body.put(name, value) }
   body.finish()
