@@ -432,6 +432,16 @@ test "a spreadsheet won't run a name as a formula, or round a long factor" {
   })
 }
 
+test "a spreadsheet won't turn an id into a date" {
+  with_server(() => {
+    editor = log_in("admin")
+    for id in ["sep-1826", "mar-12"] { _ = add_unit(editor, id) }
+    _ = define(editor, "sep-1826", "1800-01-01", "2", "mar-12")
+    row = csv.rows(anonymous().get("/units/sep-1826/definitions.csv").body, ',')[1]
+    expect row.first() == "'sep-1826" and row.last() == "'mar-12"
+  })
+}
+
 fn send_edit(editor: TestClient, change: Edit) -> Reply {
   match change {
     :define(entry) => {
