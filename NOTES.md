@@ -35,7 +35,8 @@
 - A conversion goes through at most 100 definitions (`too_far`).
 - An edit gets 422 `over_cpu` if its search for loops takes over about a second. A chain of 100
   units that each switch to another unit 200 times takes about two thirds of that.
-- In a sheet, a ' comes before a cell that a spreadsheet would run as a formula or change, such as a
-  numerator of over 11 digits.
+- In a sheet, a ' comes before a cell that a spreadsheet would run as a formula or change as a number,
+  such as a numerator of over 11 digits. It also comes before an id that has both digits and other
+  characters, since mar-12 would be read as a date. A name or a region such as "May 1" isn't marked.
 - The admin chooses an editor's first password. An editor who forgets theirs is removed and added
   again, and what they entered stays.

@@ -16,16 +16,16 @@ fn download(_: Anyone, id: Str) -> Response {
 }
 
 // A factor takes two columns, since a spreadsheet would read 3/4 as a date. They're :codes so that
-// it doesn't round a long number.
+// it doesn't round a long number, and ids are so that it doesn't read mar-12 as a date.
 table Column  | format: csv.ColumnFormat {
-  id          | :words
+  id          | :codes
   unit_name   | :words
   region      | :words
   start       | :general
   until       | :general
   numerator   | :codes
   denominator | :codes
-  unit        | :words
+  unit        | :codes
 }
 
 fn history_sheet(id: Str, unit: Unit) -> csv.Writer {
