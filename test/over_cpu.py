@@ -2,6 +2,7 @@
 """Sends edits whose search for loops is stopped as over_cpu, and checks that they change nothing.
 
 Such an edit has been made by the time that it's stopped, so only the store's rollback undoes it.
+Edits to the same chain that leave little or nothing to search have to be accepted.
 This can't be a scene, where running out of CPU time fails the test.
 """
 import json
@@ -79,6 +80,15 @@ def check_stopped_edits(token):
         assert bushel() == before, what
 
 
+def check_accepted_edits(token):
+    """The first switch's chain is costly, but none of these adds to it on more than a few days."""
+    editor, path = Client(token), "/units/switch0/definitions"
+    timed("correct a factor", lambda: editor.define("switch0", "1600-01-01", 3, "detour0"))
+    timed("relink a month", lambda: editor.define("switch0", "1600-01-01", 3, "switch1"))
+    timed("withdraw a month", lambda: editor.call("DELETE", f"{path}/1600-01-01", status=204))
+    timed("add a later unit", lambda: editor.define("switch0", "1900-01-01", 5, "litre"))
+
+
 def main():
     server = start_server()
     try:
@@ -96,6 +106,8 @@ def main():
         assert bushel()[0] == saved
         for unit in ["add", "correct", "withdraw"]:
             Client().call("GET", f"/units/{unit}")
+
+        check_accepted_edits(token)
     finally:
         server.kill()
 
