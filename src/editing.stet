@@ -88,6 +88,11 @@ fn put_without_loops(edit units: Units, id: Str, take unit: Unit) {
   // An edit is only refused for a day on which it really makes a loop.
   claim succeeds or (fails Refusal.loops_on(day) and loops.first_loops_on(units, id, day))
 
+  // It doesn't pay for searching a day on which the unit is defined in the same unit as before.
+  claim before loops.follow_chain(searched, _, day) {
+    loops.defined_in(searched, id, day) != loops.defined_in(old units, id, day)
+  }
+
   units.put(id, unit)
   if loops.first_loop(units, id) is some(day) { fail Refusal.loops_on(day) }
   proof loops.new_loop_has_edited_unit(old units, units, id)
