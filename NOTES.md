@@ -33,8 +33,8 @@
 - A factor's numerator and denominator have up to 40 digits each, and a quantity's up to 5,000. A
   conversion whose result would have more is refused (`too_large`), since it couldn't be converted back.
 - A conversion goes through at most 100 definitions (`too_far`).
-- An edit gets 422 `over_cpu` if its search for loops takes over about a second. A chain of 100
-  units that each switch to another unit 200 times takes about two thirds of that.
+- An edit gets 422 `over_cpu` if its search for loops takes over about a second. It only searches the
+  days on which it defines its unit in another unit than before, so correcting a factor never does.
 - In a sheet, a ' comes before a cell that a spreadsheet would run as a formula or change as a number,
   such as a numerator of over 11 digits. It also comes before an id that has both digits and other
   characters, since mar-12 would be read as a date. A name or a region such as "May 1" isn't marked.

@@ -33,7 +33,7 @@ pub fn define(edit units: Units, id: Str, definition: Definition) {
   proved require definition.factor.is_lowest()
   claim if has_sound_definitions(old units) { has_sound_definitions(units) }
   claim if succeeds and has_no_loops(old units) { has_no_loops(units) }
-  claim if fails Refusal.loops_on(day) { loops.first_loops_on(units, id, day) }
+  claim if fails Refusal.loops_on(day) { loops.first_loops_on(old units, units, id, day) }
   claim if (old units).row(id) is some(was) {
     if (old units).row(definition.unit) is none {
       fails Refusal.unknown_reference
@@ -60,7 +60,7 @@ pub fn define(edit units: Units, id: Str, definition: Definition) {
 pub fn withdraw(edit units: Units, id: Str, start: Date) {
   claim if has_sound_definitions(old units) { has_sound_definitions(units) }
   claim if succeeds and has_no_loops(old units) { has_no_loops(units) }
-  claim if fails Refusal.loops_on(day) { loops.first_loops_on(units, id, day) }
+  claim if fails Refusal.loops_on(day) { loops.first_loops_on(old units, units, id, day) }
   claim if (old units).row(id) is some(was) {
     if not was.history.starts_on(start) {
       fails Refusal.no_such_definition
@@ -86,14 +86,19 @@ fn put_without_loops(edit units: Units, id: Str, take unit: Unit) {
   claim units.differs_only_at(old units, id) and identical(units.row(id), some(old unit))
 
   // An edit is only refused for a day on which it really makes a loop.
-  claim succeeds or (fails Refusal.loops_on(day) and loops.first_loops_on(units, id, day))
+  claim succeeds
+    or (fails Refusal.loops_on(day) and loops.first_loops_on(old units, units, id, day))
 
   // It doesn't pay for searching a day on which the unit is defined in the same unit as before.
   claim before loops.follow_chain(searched, _, day) {
     loops.defined_in(searched, id, day) != loops.defined_in(old units, id, day)
   }
 
+  was = copy units
   units.put(id, unit)
-  if loops.first_loop(units, id) is some(day) { fail Refusal.loops_on(day) }
-  proof loops.new_loop_has_edited_unit(old units, units, id)
+  proof loops.new_loop_has_new_link(was, units, id)
+  if loops.first_new_loop(was, units, id) is some(day) { fail Refusal.loops_on(day) }
+  prove if has_no_loops(was) { has_no_loops(units) } by {
+    loops.new_loop_has_edited_unit(was, units, id)
+  }
 }

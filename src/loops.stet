@@ -29,10 +29,14 @@ pub spec fn loops_back(units: Units, id: Text, day: Date) -> Bool {
   }
 }
 
-pub spec fn first_loops_on(units: Units, id: Text, day: Date) -> Bool {
-  loops_back(units, id, day) and every other: Date {
-    if other < day { not loops_back(units, id, other) }
-  }
+// Whether the chain from `id` loops on `day`, and on no earlier day if `was` had no loops.
+pub spec fn first_loops_on(was: Units, units: Units, id: Text, day: Date) -> Bool {
+  loops_back(units, id, day)
+    and if has_no_loops(was) {
+      every other: Date {
+        if other < day { not loops_back(units, id, other) }
+      }
+    }
 }
 
 pub spec fn has_no_loops(units: Units) -> Bool {
@@ -41,29 +45,40 @@ pub spec fn has_no_loops(units: Units) -> Bool {
   }
 }
 
-// Returns the first day on which the chain from `origin` leads back to it. A chain only changes
-// when one of its units comes to be defined in another, so this goes from one such day to the next.
+// Whether `id` is defined in another unit on `day` than it was, and its chain then loops back.
+pub spec fn newly_loops(was: Units, units: Units, id: Text, day: Date) -> Bool {
+  defined_in(units, id, day) != defined_in(was, id, day) and loops_back(units, id, day)
+}
+
+// Returns the first day on which an edit to `origin` has made its chain lead back to it. A chain
+// only changes when one of its units comes to be defined in another, so this goes from one such day
+// to the next.
 //
 // There mustn't be a loop that leaves out `origin`, or this would follow it for ever.
-pub fn first_loop(units: Units, origin: Text) -> Date? {
+pub fn first_new_loop(was: Units, units: Units, origin: Text) -> Date? {
   claim if result is some(found) { loops_back(units, origin, found) }
   claim every other: Date {
-    if is_within(other, first_day, result) { not loops_back(units, origin, other) }
+    if is_within(other, first_day, result) { not newly_loops(was, units, origin, other) }
   }
 
   claim if result is none {
-    every other: Date { not loops_back(units, origin, other) }
+    every other: Date { not newly_loops(was, units, origin, other) }
   }
 
   var day = first_day
   loop {
-    // The days that were skipped had the same chain as one that was tried.
+    // The days that were skipped had the chain that they had before, or one that was tried.
     invariant every other: Date {
-      if other < day { not loops_back(units, origin, other) }
+      if other < day { not newly_loops(was, units, origin, other) }
     }
 
-    :clear_until(change) = follow_chain(units, origin, day) else return day
-    day = try change
+    (before, after) = (link_from(was, origin, day), link_from(units, origin, day))
+    if before.unit == after.unit {
+      day = try earlier(before.until, after.until)
+    } else {
+      :clear_until(change) = follow_chain(units, origin, day) else return day
+      day = try change
+    }
   }
 }
 
