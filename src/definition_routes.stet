@@ -45,6 +45,11 @@ fn define(
   start: Date,
   new: NewDefinition,
 ) -> Response {
+  // The edit is to the unit and the day that were asked for.
+  claim before save_definition(_, unit, day, written) {
+    unit == id and day == start and written == new
+  }
+
   database.write(request, editor, (state, _) => {
     save_definition(edit state.units, id, start, new)
     http.json_of(200, history_view(state, id))
@@ -61,6 +66,9 @@ fn save_definition(edit units: Units, id: Str, start: Date, new: NewDefinition) 
       }
   }
 
+  // It has no reason of its own to refuse, but an unreadable factor.
+  claim if parse_factor(new.factor) is not none { succeeds or editing.define failed _ }
+
   factor = error.check_field(
     "factor",
     parse_factor(new.factor),
@@ -74,6 +82,8 @@ fn save_definition(edit units: Units, id: Str, start: Date, new: NewDefinition) 
 fn parse_factor(text: Str) -> Factor? { Factor.of(try ratio.parse(text)) }
 
 fn withdraw(editor: SignedIn<Text>, request: Request, id: Str, start: Date) -> Response {
+  claim before editing.withdraw(_, unit, day) { unit == id and day == start }
+
   database.write(request, editor, (state, _) => {
     editing.withdraw(edit state.units, id, start) catch refusal { fail to_error(refusal) }
     http.empty(204)
