@@ -20,6 +20,11 @@ import ./state { database }
 import ./unit_routes
 
 fn add_routes(edit router: http.Router<Text>) {
+  // Only editors have credentials, and without one a caller can only read or log in.
+  claim before http.Router.adds(_, route, _) {
+    not route.writes or route.entry is :credential | :staff or route.text == "POST /login"
+  }
+
   accounts.add_routes(edit router)
   unit_routes.add_routes(edit router)
   definition_routes.add_routes(edit router)
