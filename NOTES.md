@@ -7,6 +7,15 @@
   the year 0000 to 9999. A Julian date in a source has to be converted first.
 - **Can a unit be abolished?** The spec ends a definition only by its successor, so a unit's last
   definition stays in force for ever.
+- **Does a factor depend on the unit where its chains meet?** Here it doesn't. Redefining the pint
+  can't change how many pints a bushel is, so that factor stays remembered, with its `derived_at`.
+  The other reading would work the same number out again.
+- **How long and tangled may chains be?** The spec sets no limit, and nor do edits here. But linking a
+  unit to a chain of 100 that changes course 20,000 times is refused (`over_cpu`), and a conversion
+  reads both chains to their ends, at about 1 ms for each 1,000 units of their length. A limit on
+  chains would move the refusal to the edits that build them.
+- **Can an admin be removed?** Here not, even by another admin, so one whose password has leaked keeps
+  their access until it's changed. The alternative is a higher role that the operator can give.
 
 ## Rules that must always hold
 1. A conversion uses only the definitions in force on the day that I ask about. A definition covers
@@ -39,4 +48,5 @@
   such as a numerator of over 11 digits. It also comes before an id that has both digits and other
   characters, since mar-12 would be read as a date. A name or a region such as "May 1" isn't marked.
 - The admin chooses an editor's first password. An editor who forgets theirs is removed and added
-  again, and what they entered stays.
+  again, and what they entered stays. If the admin forgets theirs, starting the service with another
+  ADMIN_NAME adds a second admin.
