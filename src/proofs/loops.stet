@@ -84,40 +84,11 @@ pub proof fn new_loop_has_edited_unit(was: Units, units: Units, edited: Text) {
 }
 
 // On a day when the edited unit keeps its link, every chain is as it was.
-proof fn same_link_keeps_chains(
-  was: Units,
-  units: Units,
-  edited: Text,
-  id: Text,
-  day: Date,
-  steps: Int,
-) {
-  require units.differs_only_at(was, edited)
-  require defined_in(units, edited, day) == defined_in(was, edited, day)
-  claim reached(units, id, day, steps) == reached(was, id, day, steps)
-
-  if steps > 0 {
-    same_link_keeps_chains(was, units, edited, id, day, steps - 1)
-  }
-}
-
 pub proof fn new_loop_has_new_link(was: Units, units: Units, edited: Text) {
   require units.differs_only_at(was, edited)
   claim if has_no_loops(was) {
     every day: Date {
       if loops_back(units, edited, day) { newly_loops(was, units, edited, day) }
-    }
-  }
-
-  prove every day: Date {
-    if defined_in(units, edited, day) == defined_in(was, edited, day) {
-      loops_back(units, edited, day) == loops_back(was, edited, day)
-    }
-  } by {
-    prove every length: Length {
-      reached(units, edited, day, length.steps) == reached(was, edited, day, length.steps)
-    } by {
-      same_link_keeps_chains(was, units, edited, edited, day, length.steps)
     }
   }
 }
