@@ -1,21 +1,7 @@
 # Notes
 
 ## Open questions
-- **Who is an editor, and who is a researcher?** The spec names both, and says nothing of accounts.
-  Here anyone may read, convert and export. Only editors sign in, and an admin makes their accounts.
-- **Which calendar?** Dates are Gregorian, also before a region adopted that calendar, and run from
-  the year 0000 to 9999. A Julian date in a source has to be converted first.
-- **Can a unit be abolished?** The spec ends a definition only by its successor, so a unit's last
-  definition stays in force for ever.
-- **Does a factor depend on the unit where its chains meet?** Here it doesn't. Redefining the pint
-  can't change how many pints a bushel is, so that factor stays remembered, with its `derived_at`.
-  The other reading would work the same number out again.
-- **How long and tangled may chains be?** The spec sets no limit, and nor do edits here. But linking a
-  unit to a chain of 100 that changes course 20,000 times is refused (`over_cpu`), and a conversion
-  reads both chains to their ends, at about 1 ms for each 1,000 units of their length. A limit on
-  chains would move the refusal to the edits that build them.
-- **Can an admin be removed?** Here not, even by another admin, so one whose password has leaked keeps
-  their access until it's changed. The alternative is a higher role that the operator can give.
+None.
 
 ## Rules that must always hold
 1. A conversion uses only the definitions in force on the day that I ask about. A definition covers
@@ -25,8 +11,17 @@
 4. Once a unit is redefined, I'm never again served a derived factor that depended on it.
 5. Only editors change units and definitions.
 6. An edit that was acknowledged is never lost, and one that was refused changes nothing.
+7. On every day of a record's entry, its reading is exactly the sum of what /convert gives for its
+   amounts that day, and has an error just when /convert refuses one.
+8. A reading's listed definitions were all in force on all its days, and are enough to work it out by
+   hand.
+9. One reply to a record never mixes definitions from before and after an edit, and reflects every
+   edit that was acknowledged before I asked.
 
 ## Other rules
+- Dates are Gregorian, also before a region adopted that calendar, and run from the year 0000 to 9999.
+  A Julian date in a source has to be converted first.
+- A unit can't be abolished, so its last definition stays in force for ever.
 - A unit with no definition in force, such as the litre or a bushel before its first, ends its chain.
   Two units convert if their chains meet, and a unit always converts to itself.
 - A factor is positive. A quantity may be zero or negative.
@@ -41,12 +36,26 @@
   characters.
 - A factor's numerator and denominator have up to 40 digits each, and a quantity's up to 5,000. A
   conversion whose result would have more is refused (`too_large`), since it couldn't be converted back.
-- A conversion goes through at most 100 definitions (`too_far`).
+- A conversion goes through at most 100 definitions (`too_far`). Edits put no limit on how long or
+  tangled a chain is, and a conversion reads both of its chains to their ends.
 - An edit gets 422 `over_cpu` if its search for loops takes over about a second. It only searches the
   days on which it defines its unit in another unit than before, so correcting a factor never does.
+- In a record, a new reading begins on exactly those days when the list of definitions, or the error or
+  its unit, changes. So a new definition with the same value begins one, and a change beyond where the
+  chains meet doesn't.
+- A record's quantity has terms of up to 40 digits once it's in lowest terms, as a factor does. An
+  amount of 0 still needs its definitions, and lists them.
+- Any text that isn't a stored unit's id is an `unknown_unit` in a record, even if no id could be
+  spelled that way.
+- A record is `too_large` if a reading or a running total has a term of over 5,000 digits, or if it has
+  over 100,000 readings and listed definitions together. The totals run in the order of the entries.
+  The readings of an entry that's left out count too.
+- A record neither uses nor adds to the remembered factors.
 - In a sheet, a ' comes before a cell that a spreadsheet would run as a formula or change as a number,
   such as a numerator of over 11 digits. It also comes before an id that has both digits and other
   characters, since mar-12 would be read as a date. A name or a region such as "May 1" isn't marked.
 - The admin chooses an editor's first password. An editor who forgets theirs is removed and added
   again, and what they entered stays. If the admin forgets theirs, starting the service with another
   ADMIN_NAME adds a second admin.
+- An admin can't be removed, even by another admin. One whose password has leaked keeps their access
+  until it's changed.
