@@ -30,6 +30,16 @@ pub fn cancel(a: Nat, b: Nat) -> (Nat, Nat) {
   (quotient(a, common), quotient(b, common))
 }
 
+// Two numbers, as `first` and `second` times their greatest common divisor.
+pub data Split { common: Nat, first: Nat, second: Nat }
+
+pub fn split(a: Nat, b: Nat) -> Split {
+  require not b.is_zero()
+
+  common = gcd(a, b)
+  Split { first: quotient(a, common), second: quotient(b, common), common }
+}
+
 fn quotient(number: Nat, divisor: Nat) -> Nat {
   proved require divisor.value() > 0
   claim result.value() == number.value() / divisor.value()

@@ -35,6 +35,10 @@ pub spec fn Ratio.is_product(self, x: Ratio, y: Ratio) -> Bool {
 
 pub spec fn Ratio.is_lowest(self) -> Bool { are_coprime(@numerator.value(), @denominator.value()) }
 
+pub fn zero() -> Ratio {
+  Ratio { numerator: Integer.from_int(0), denominator: Nat.from_u64(1) }
+}
+
 pub fn one() -> Positive {
   claim result.is_fraction(1, 1) and result.is_lowest()
 
@@ -122,7 +126,23 @@ pub Ratio is Shown {
   }
 }
 
+// Rounds to `places` digits after the point, with halves going away from zero.
+pub fn Ratio.to_decimal(self, places: Size) -> Text {
+  scaled = @numerator.mul(power_of_ten(places).to_integer())
+  rounded =
+    scaled.div_rounded(@denominator.to_integer(), :half_up) else panic("a denominator isn't zero")
+  digits = rounded.magnitude.decimal().pad_start(places + 1, '0')
+  sign = if rounded.negative { "-" } else { "" }
+  point = digits.size - places
+  if places == 0 { "{sign}{digits}" } else { "{sign}{digits[..point]}.{digits[point..]}" }
+}
+
 pub fn Ratio.is_positive(self) -> Bool { @numerator.sign() > 0 }
+
+pub fn Ratio.is_less_than(self, other: Ratio) -> Bool {
+  left = @numerator.mul(other.denominator.to_integer())
+  left.compare(other.numerator.mul(@denominator.to_integer())) < 0
+}
 
 // Returns true if both the numerator's magnitude and the denominator are less than `bound`.
 pub fn Ratio.has_terms_below(self, bound: Nat) -> Bool {
@@ -140,6 +160,18 @@ pub fn Ratio.times(self, other: Ratio) -> Ratio {
   Ratio {
     numerator: left.numerator.mul(right.numerator),
     denominator: left.denominator.mul(right.denominator),
+  }
+}
+
+// Only a divisor of both denominators can cancel, so this too is quick if either side is small.
+pub fn Ratio.plus(self, other: Ratio) -> Ratio {
+  parts = divisors.split(@denominator, other.denominator)
+  left = @numerator.mul(parts.second.to_integer())
+  right = other.numerator.mul(parts.first.to_integer())
+  sum = reduced(left.add(right), parts.common)
+  Ratio {
+    numerator: sum.numerator,
+    denominator: sum.denominator.mul(parts.first).mul(parts.second),
   }
 }
 

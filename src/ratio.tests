@@ -44,3 +44,35 @@ test "multiplying by a ratio's inverse undoes multiplying by it" (a: Int, b: u64
   factor: Positive = of("{c}{d}1/{d}{b}1")
   expect quantity.times(factor).times(inverse(factor)) == quantity
 }
+
+test "a sum is exact, and in lowest terms" (a: i16, b: Denominator, c: i16, d: Denominator) {
+  sum = of("{a}/{b}").plus(of("{c}/{d}"))
+  expect "{sum}" == plain_text(Int(a) * d + Int(c) * b, Int(b) * d)
+}
+
+test "a sum cancels what its denominators share" {
+  (x, y, sum) = each(("1/6", "1/3", "1/2"), ("5/12", "-5/12", "0"), ("7/10", "2/15", "5/6"))
+  expect "{of(x).plus(of(y))}" == sum and of(x).plus(zero()) == of(x)
+}
+
+test "ratios are ordered by value" (a: i16, b: Denominator, c: i16, d: Denominator) {
+  expect of("{a}/{b}").is_less_than(of("{c}/{d}")) == (Int(a) * d < Int(c) * b)
+}
+
+test "a decimal has exactly its places, rounds halves away from zero, and is never -0" {
+  (number, places, decimal) = each(
+    ("924", 2, "924.00"),
+    ("4544/125", 2, "36.35"),
+    ("11/20", 1, "0.6"),
+    ("-11/20", 1, "-0.6"),
+    ("5/2", 0, "3"),
+    ("-1/2", 0, "-1"),
+    ("-11/40", 0, "0"),
+    ("-1/201", 2, "0.00"),
+    ("-1/200", 2, "-0.01"),
+    ("9.995", 2, "10.00"),
+    ("0", 3, "0.000"),
+    ("2/3", 20, "0.66666666666666666667"),
+  )
+  expect of(number).to_decimal(places) == decimal
+}
