@@ -1,0 +1,27 @@
+// The days that a date in a record may mean.
+import time { Date, YearMonth }
+
+// The days from `start` up to but not including `until`, which is none if they run to the end of
+// 9999.
+pub data Span { start: Date, until: Date? } where if until is some(end) { start < end }
+
+// Reads a day, a month or a year, or two of those joined by a slash, as in "1712-09-29/1713".
+// Returns none for a span with no days.
+pub fn parse(text: Str) -> Span? {
+  (former, latter) = text.cut('/')
+  start = (try parse_period(former)).first
+  last = (try parse_period(latter else former)).last
+  if last < start { return none }
+  Span { start, until: last.plus_days(1) }
+}
+
+data Period { first: Date, last: Date }
+
+fn parse_period(text: Str) -> Period? {
+  if Date.parse(text) is some(day) { return Period { first: day, last: day } }
+  if YearMonth.parse(text) is some(month) {
+    return Period { first: month.first_day(), last: month.last_day() }
+  }
+
+  Period { first: try Date.parse("{text}-01-01"), last: try Date.parse("{text}-12-31") }
+}
