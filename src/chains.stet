@@ -90,6 +90,13 @@ pub fn connect(units: Units, from: Text, to: Text, day: Date) -> Connection {
   Connection { from: from_steps, to: to_steps }
 }
 
+// The first day after `day` on which either unit's chain changes course. Until then, `connect`
+// refuses them for the same reason as on `day`, or not at all.
+pub fn next_relink(units: Units, from: Text, to: Text, day: Date) -> Date? {
+  if not units.has(from) or not units.has(to) { return none }
+  loops.earlier(loops.next_relink(units, from, day), loops.next_relink(units, to, day))
+}
+
 // Whether `factor` is the product of the first unit's steps, divided by that of the second's.
 pub spec fn Connection.has_factor(self, factor: Ratio) -> Bool {
   factor.is_fraction(numerators(@from) * denominators(@to), denominators(@from) * numerators(@to))

@@ -82,6 +82,12 @@ pub fn first_new_loop(was: Units, units: Units, origin: Text) -> Date? {
   }
 }
 
+// The first day after `day` on which the chain from `id` goes through other units.
+pub fn next_relink(units: Units, id: Text, day: Date) -> Date? {
+  :clear_until(change) = follow_chain(units, id, day) else panic("no stored chain loops")
+  change
+}
+
 // `clear_until` has the day on which the chain next changes, or none if it never does.
 type Outcome = loops | clear_until(Date?)
 
@@ -141,7 +147,7 @@ fn link_from(units: Units, id: Text, day: Date) -> Link {
 }
 
 // None stands for never.
-fn earlier(a: Date?, b: Date?) -> Date? {
+pub fn earlier(a: Date?, b: Date?) -> Date? {
   first = a else return b
   second = b else return a
   if first < second { first } else { second }
