@@ -25,7 +25,7 @@ fn Bound.new() -> Bound { Bound { number: ratio.power_of_ten(ratio.max_digits) }
 const quantity_bound = Bound()
 
 // A result has to be a Quantity too, or it couldn't be sent in again to be converted back.
-type Quantity = Ratio where it.has_terms_below(quantity_bound.number)
+pub type Quantity = Ratio where it.has_terms_below(quantity_bound.number)
 
 fn parse_quantity(text: Str) -> Quantity? {
   claim if result is some(quantity) { quantity.is_written_as(text) and quantity.is_lowest() }

@@ -1,0 +1,91 @@
+// Converts a whole record: each entry on all of its days, and the bounds of their total.
+import ./conversion { Quantity }
+import ./ratio { Ratio }
+import ./readings { Amount, Reading }
+import ./spans { Span }
+import ./units { Units }
+
+// The most readings and cited definitions that a record may have together.
+pub const max_items = 100_000
+
+pub data Entry { span: Span, amounts: List<Amount> }
+
+// The least and the greatest that something may come to.
+pub data Bounds { low: Ratio, high: Ratio }
+
+// `left_out` has the positions, counting from 1, of the entries that have a refusal.
+pub data Total { bounds: Bounds, left_out: List<Int> }
+
+// `entries` has each entry's readings.
+pub data Converted { entries: List<List<Reading>>, total: Total }
+
+pub type RecordRefusal = unknown_unit | term_too_long | too_many_items
+
+pub fn convert(units: Units, entries: [Entry], to: Text, limit: Size = max_items) -> Converted {
+  if not units.has(to) { fail RecordRefusal.unknown_unit }
+  var converted = List<List<Reading>>(), room = limit
+  for entry in entries { converted.push(read_entry(units, entry, to, edit room)) }
+  total = add_up(converted)
+  Converted { entries: converted, total }
+}
+
+// `room` is how many more items the record may have. One entry can have far more than fit, so this
+// stops as soon as it's used up.
+fn read_entry(units: Units, entry: Entry, to: Text, edit room: Size) -> List<Reading> {
+  var found = List<Reading>(), rest = entry.span
+  loop {
+    reading = readings.first_reading(units, entry.amounts, to, rest)
+    room = Size.of(room - count_items(reading)) else fail RecordRefusal.too_many_items
+    if reading.outcome is :converted(sum) { check_terms(sum.quantity) }
+    until = reading.span.until
+    found.push(reading)
+    if until == rest.until { return found }
+    rest = Span { ..rest, start: until else panic("a reading ends within its span") }
+  }
+}
+
+fn count_items(reading: Reading) -> Int {
+  match reading.outcome {
+    :converted(sum) => 1 + sum.citations.size
+    :refused(_) => 1
+  }
+}
+
+fn check_terms(number: Ratio) {
+  if Quantity.of(number) is none { fail RecordRefusal.term_too_long }
+}
+
+fn add_up(entries: [List<Reading>]) -> Total {
+  var low = ratio.zero(), high = ratio.zero(), left_out = List<Int>()
+  for at, entry in entries {
+    if bounds_of(entry) is some(bounds) {
+      (low, high) = (low.plus(bounds.low), high.plus(bounds.high))
+      check_terms(low)
+      check_terms(high)
+    } else {
+      left_out.push(at + 1)
+    }
+  }
+
+  Total { bounds: Bounds { low, high }, left_out }
+}
+
+// Returns none if any of the readings is a refusal.
+fn bounds_of(entry: [Reading]) -> Bounds? {
+  first = try quantity_of(entry[0])
+  var low = copy first, high = copy first
+  for reading in entry[1..] {
+    quantity = try quantity_of(reading)
+    if quantity.is_less_than(low) { low = quantity }
+    if high.is_less_than(quantity) { high = quantity }
+  }
+
+  Bounds { low, high }
+}
+
+fn quantity_of(reading: Reading) -> read Ratio? {
+  match reading.outcome {
+    :converted(sum) => sum.quantity
+    :refused(_) => none
+  }
+}
