@@ -15,6 +15,7 @@ import ./accounts
 import ./conversion
 import ./definition_routes
 import ./factors
+import ./record_route
 import ./sheet_export
 import ./state { database }
 import ./unit_routes
@@ -29,6 +30,7 @@ fn add_routes(edit router: http.Router<Text>) {
   unit_routes.add_routes(edit router)
   definition_routes.add_routes(edit router)
   conversion.add_routes(edit router)
+  record_route.add_routes(edit router)
   sheet_export.add_routes(edit router)
   router.health("/healthz", () => true)
 }

@@ -1,0 +1,154 @@
+// The route that converts a whole record, as its source writes it.
+import error
+import json { Json }
+import time { Date }
+import server/http { Anyone, Request, Response }
+import server/verbs { Verbs }
+import ./chains { NoConnection }
+import ./ratio { Ratio }
+import ./readings { Amount, Citation, Reading }
+import ./records { Converted, Entry, RecordRefusal }
+import ./spans
+import ./state { database }
+import ./units { Units }
+import ./history
+
+pub fn add_routes(edit router: http.Router<Text>) {
+  router.with(http.Options { max_body: 1 << 20 }, group => {
+    group.read("POST /convert/record", convert)
+  })
+}
+
+type Places = Int where 0 <= it <= 20
+type Amounts = List<WrittenAmount> where 1 <= it.size <= 10, "must have 1 to 10 amounts"
+type Entries = List<WrittenEntry> where 1 <= it.size <= 1000, "must have 1 to 1,000 entries"
+
+data WrittenAmount { quantity: Text, unit: Text }
+data WrittenEntry { date: Text, amounts: Amounts }
+data Record is Json { to: Text, places: Places = 2, entries: Entries }
+
+fn convert(_: Anyone, request: Request, record: Record) -> Response {
+  // It's all one read, so no edit can come between two of the readings.
+  database.read(request, state => http.json_of(200, answer(state.units, record)))
+}
+
+fn answer(units: Units, record: Record) -> RecordView {
+  var entries = List<Entry>()
+  for at, written in record.entries { entries.push(parse_entry(written, "entries[{at}]")) }
+  converted = records.convert(units, entries, record.to) catch reason { fail to_error(reason) }
+  record_view(record, converted)
+}
+
+fn parse_entry(written: WrittenEntry, path: Str) -> Entry {
+  span = error.check_field(
+    "{path}.date",
+    spans.parse(written.date),
+    "must be a day, a month or a year, or a span that has days, such as 1712-09-29/1713",
+  )
+
+  var amounts = List<Amount>()
+  for at, amount in written.amounts {
+    quantity = error.check_field(
+      "{path}.amounts[{at}].quantity",
+      parse_quantity(amount.quantity),
+      "must be a number, such as 3, -7/2 or 0.25, whose terms have at most 40 digits",
+    )
+
+    amounts.push(Amount { quantity, unit: amount.unit })
+  }
+
+  Entry { span, amounts }
+}
+
+// No factor can take such a quantity past the 5,000 digits at which /convert would refuse it.
+const max_quantity_digits = 40
+const quantity_bound = ratio.power_of_ten(max_quantity_digits)
+
+fn parse_quantity(text: Str) -> Ratio? {
+  quantity = try ratio.parse(text)
+  if quantity.has_terms_below(quantity_bound) { quantity } else { none }
+}
+
+fn to_error(reason: RecordRefusal) -> error.Error {
+  match reason {
+    :unknown_unit =>
+      error.with_field(error.new(422, "No unit has that id.", code: "unknown_unit"), "to")
+    :term_too_long => error.new(
+      422,
+      "A reading or a running total would have a term of over 5,000 digits.",
+      code: "too_large",
+    )
+    :too_many_items => error.new(
+      422,
+      "The reply would have over 100,000 readings and definitions.",
+      code: "too_large",
+    )
+  }
+}
+
+data NumberView { quantity: Text, decimal: Text }
+data CitationView { id: Text, start: Date, factor: Text, unit: Text }
+
+// It has either the three fields after `until`, or the last two.
+data ReadingView {
+  start: Date,
+  until: Date??,
+  quantity: Text? = none,
+  decimal: Text? = none,
+  definitions: List<CitationView>? = none,
+  error: Text? = none,
+  unit: Text? = none,
+}
+
+data EntryView { readings: List<ReadingView> }
+data TotalView { low: NumberView, high: NumberView, left_out: List<Int> }
+data RecordView is Json { unit: Text, entries: List<EntryView>, total: TotalView }
+
+fn record_view(record: Record, converted: Converted) -> RecordView {
+  var entries = List<EntryView>()
+  for at, entry in converted.entries {
+    amounts = record.entries[at].amounts
+    views = entry.map(reading => reading_view(reading, amounts, record.places))
+    entries.push(EntryView { readings: views })
+  }
+
+  total = TotalView {
+    low: number_view(converted.total.bounds.low, record.places),
+    high: number_view(converted.total.bounds.high, record.places),
+    left_out: converted.total.left_out,
+  }
+
+  RecordView { unit: record.to, entries, total }
+}
+
+fn reading_view(reading: Reading, amounts: [WrittenAmount], places: Places) -> ReadingView {
+  days = ReadingView { start: reading.span.start, until: some(reading.span.until) }
+  match reading.outcome {
+    :converted(sum) => {
+      NumberView { quantity, decimal } = number_view(sum.quantity, places)
+      ReadingView { ..days, quantity, decimal, definitions: sum.citations.map(citation_view) }
+    }
+    :refused(refusal) => ReadingView {
+      ..days,
+      error: error_code(refusal.reason),
+      unit: amounts[refusal.at].unit,
+    }
+  }
+}
+
+fn number_view(number: Ratio, places: Places) -> NumberView {
+  NumberView { quantity: "{number}", decimal: number.to_decimal(places) }
+}
+
+fn citation_view(citation: Citation) -> CitationView {
+  Citation { id, definition } = citation
+  CitationView { id, start: definition.start, factor: "{definition.factor}", unit: definition.unit }
+}
+
+table error_code(reason: NoConnection) -> Str {
+  :no_such_unit => "unknown_unit"
+  :unrelated    => "unrelated"
+  :too_far      => "too_far"
+}
+
+expect max_quantity_digits + chains.max_steps * history.max_factor_digits <= ratio.max_digits
