@@ -7,7 +7,7 @@ import server/access_test { Customer }
 import server/request_search
 import server/scenarios { Reply, TestClient, anonymous, as_user, power_loss, start, wait }
 
-import ./model { Edit, Model, Name }
+import ./model { Edit, Line, Model, Name }
 
 with scenarios
 
@@ -727,6 +727,47 @@ test "edits and conversions agree with a plain model" (edits: [Edit; 12], watche
         expect listed == expected.listing(name)
       }
     }
+  })
+}
+
+fn line_entry(line: Line) -> Text {
+  amounts = line.shares.map(share => "{share.halves}/2 {share.id()}")
+  entry("1700-01-0{line.first_day()}/1700-01-0{line.last_day()}", amounts.join(", "))
+}
+
+test "records agree with a plain model after each edit" (edits: [Edit; 12], lines: [Line; 3]) {
+  set_time_limit(5m)
+  with_server(() => {
+    editor = log_in("admin")
+    for name in Name.all { _ = add_unit(editor, name.name) }
+    var expected = Model {}
+    for change in edits {
+      expect send_edit(editor, change).status() == expected.apply(change)
+      for to in Name.all {
+        expect convert_record(to.name, lines.map(line_entry), "1").body
+          == expected.record(lines, to)
+      }
+    }
+  })
+}
+
+test "a record that races with a correction is all from before it, or all from after" {
+  with_server(() => {
+    editor = log_in("admin")
+    add_tithe_measures(editor)
+    entries = List.filled(20, entry("1825", tithe))
+    before = convert_record("litre", entries).body
+    seen = simulate(only: [], () => tasks.map_index(4, i => {
+      if i == 0 {
+        expect define(editor, "peck", "1600-01-01", "15", "pint").status() == 200
+      }
+
+      convert_record("litre", entries).body
+    }))
+
+    after = convert_record("litre", entries).body
+    expect after.count(`"factor":"15"`) == 40 and seen[0] == after
+    expect seen.all(body => body == before or body == after)
   })
 }
 
