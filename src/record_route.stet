@@ -1,6 +1,8 @@
 // The route that converts a whole record, as its source writes it.
 import error
 import json { Json }
+import runtime
+import tasks
 import time { Date }
 import server/http { Anyone, Request, Response }
 import server/verbs { Verbs }
@@ -14,7 +16,8 @@ import ./units { Units }
 import ./history
 
 pub fn add_routes(edit router: http.Router<Text>) {
-  router.with(http.Options { max_body: 1 << 20 }, group => {
+  // The request's own limit on memory mustn't be reached before the work's.
+  router.with(http.Options { max_body: 1 << 20, memory: 2 * work_limits.memory }, group => {
     group.read("POST /convert/record", convert)
   })
 }
@@ -27,9 +30,16 @@ data WrittenAmount { quantity: Text, unit: Text }
 data WrittenEntry { date: Text, amounts: Amounts }
 data Record is Json { to: Text, places: Places = 2, entries: Entries }
 
+// The server's own limits would stop a costly record with a 500 or a 504, and not as `over_cpu`.
+const work_limits = tasks.Limits { cpu: :total(5s), memory: 256 << 20 }
+
 fn convert(_: Anyone, request: Request, record: Record) -> Response {
   // It's all one read, so no edit can come between two of the readings.
-  database.read(request, state => http.json_of(200, answer(state.units, record)))
+  tasks.isolated(limits: work_limits, () => {
+    database.read(request, state => http.json_of(200, answer(state.units, record)))
+  }) catch tasks.StopReport(report) {
+    fail stop_error(report.reason)
+  }
 }
 
 fn answer(units: Units, record: Record) -> RecordView {
@@ -83,6 +93,17 @@ fn to_error(reason: RecordRefusal) -> error.Error {
       "The reply would have over 100,000 readings and definitions.",
       code: "too_large",
     )
+  }
+}
+
+fn stop_error(reason: tasks.StopReason) -> error.Error {
+  match reason {
+    :cpu | :memory => error.new(422, "The record is too costly to work out.", code: "over_cpu")
+    :canceled | :shutdown => error.stopped("the record's conversion was stopped")
+    :panic => {
+      stop = runtime.last_stop() else panic("the work has just been stopped")
+      error.other("the record's conversion panicked at {stop.file}:{stop.line}")
+    }
   }
 }
 

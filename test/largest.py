@@ -2,6 +2,7 @@
 """Runs the largest inputs through the built server, and checks its answers with Python's fractions."""
 import csv
 import json
+import math
 import random
 import sys
 from concurrent.futures import ThreadPoolExecutor
@@ -53,6 +54,23 @@ def check_conversions(factors):
     assert timed("longest quantity", lambda: client.convert(longest, top, top, day)) == str(longest)
 
 
+def check_record(factors):
+    """Each of the entry's days supersedes one of the chain's 100 definitions."""
+    days, quantity = f"{start_of(0, 8)}/{start_of(STEPS - 1, 8)}", random_fraction(FACTOR_DIGITS)
+    entries = [(days, [(quantity, "u0")])]
+    reply = timed("record", lambda: Client().record(f"u{STEPS}", entries, places=20))
+    readings = reply["entries"][0]["readings"]
+    assert len(readings) == STEPS
+    for step, reading in enumerate(readings):
+        used = [factors[i][8 if i <= step else 7] for i in range(STEPS)]
+        assert reading["quantity"] == str(quantity * math.prod(used))
+        assert len(reading["definitions"]) == STEPS
+
+    # Two such quantities have unlike denominators of about 4,000 digits each.
+    entries = [(str(start_of(0, number)), [(1, "u0")]) for number in [8, 9]]
+    assert Client().record(f"u{STEPS}", entries, 422)["error"] == "too_large"
+
+
 def check_sheet(factors):
     text = timed("export", lambda: Client().call("GET", "/units/u0/definitions.csv"))
     rows = list(csv.DictReader(text.splitlines()))
@@ -68,6 +86,16 @@ def check_loops(token):
     timed("withdraw", lambda: editor.call("DELETE", f"/units/u0/definitions/{start_of(0, 9)}", status=204))
 
 
+def check_refused_entry():
+    """The leaf is 101 definitions from the top, once they've all started. None of the rest matter."""
+    reply = timed("refused entry", lambda: Client().record(f"u{STEPS}", [("0000/9999", [(1, "leaf")])]))
+    joined = str(start_of(STEPS - 1, 0))
+    assert reply["entries"][0]["readings"] == [
+        {"start": "0000-01-01", "until": joined, "error": "unrelated", "unit": "leaf"},
+        {"start": joined, "until": None, "error": "too_far", "unit": "leaf"},
+    ]
+
+
 def main():
     random.seed(1)
     server = start_server()
@@ -79,8 +107,10 @@ def main():
         server.wait()
         server = timed("restart", start_server)
         check_conversions(factors)
+        check_record(factors)
         check_sheet(factors)
         check_loops(token)
+        check_refused_entry()
 
         server.terminate()
         assert server.wait(30) == 0, "the server didn't stop cleanly"

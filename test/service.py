@@ -40,6 +40,14 @@ class Client:
         text = self.call("GET", f"/convert?quantity={quantity}&from={source}&to={target}&date={day}")
         return json.loads(text)["quantity"]
 
+    def record(self, target, entries, status=200, **more):
+        """Each entry is a date and a list of (quantity, unit)."""
+        written = [
+            {"date": days, "amounts": [{"quantity": str(quantity), "unit": unit} for quantity, unit in amounts]}
+            for days, amounts in entries
+        ]
+        return json.loads(self.call("POST", "/convert/record", {"to": target, "entries": written, **more}, status))
+
 
 def log_in():
     """Returns the admin's token."""
