@@ -3,7 +3,7 @@ part proofs/chains
 
 import json { Json }
 import time { Date }
-import ./history { Factor }
+import ./history { Definition, Factor, is_within }
 import ./loops { reached }
 import ./ratio { Positive, Ratio }
 import ./units { Units, has_sound_definitions }
@@ -18,6 +18,16 @@ pub data Step { unit: Text, revision: Int, factor: Factor }
 pub data Connection is Json { from: List<Step>, to: List<Step> }
 
 pub spec fn Connection.reverse(self) -> Connection { Connection { from: @to, to: @from } }
+
+// Whether it has a step from the unit `id`, and so uses a definition of it.
+pub spec fn Connection.uses(self, id: Text) -> Bool {
+  (any step in @from { step.unit == id }) or any step in @to { step.unit == id }
+}
+
+pub spec fn in_force(units: Units, id: Text, day: Date) -> Definition? {
+  unit = units.contents().get(id) else return none
+  unit.history.in_force(day)
+}
 
 pub type NoConnection = no_such_unit | unrelated | too_far
 
@@ -50,6 +60,29 @@ spec fn are_stored(units: Units, from: Text, to: Text) -> Bool {
   units.contents().has(from) and units.contents().has(to)
 }
 
+// Whether `connection` is the start of both units' chains on `day`, as far as where they first
+// meet.
+pub spec fn joins(units: Units, from: Text, to: Text, day: Date, connection: Connection) -> Bool {
+  end = Meeting { from: connection.from.size, to: connection.to.size }
+  are_stored(units, from, to)
+    and follows_chain(units, from, day, connection.from)
+    and follows_chain(units, to, day, connection.to)
+    and meet(units, from, to, day, end)
+    and end.from + end.to <= 100
+    and every at: Meeting {
+      if at.from <= end.from and at.to <= end.to and meet(units, from, to, day, at) {
+        at.from == end.from and at.to == end.to
+      }
+    }
+}
+
+// Why two units can't be converted on `day`, or none if they can.
+pub spec fn refusal(units: Units, from: Text, to: Text, day: Date) -> NoConnection? {
+  if not are_stored(units, from, to) { return :no_such_unit }
+  if any at: Meeting { meet(units, from, to, day, at) and at.from + at.to <= 100 } { return none }
+  if any at: Meeting { meet(units, from, to, day, at) } { :too_far } else { :unrelated }
+}
+
 pub fn connect(units: Units, from: Text, to: Text, day: Date) -> Connection {
   claim if succeeds {
     follows_chain(units, from, day, result.from)
@@ -75,6 +108,11 @@ pub fn connect(units: Units, from: Text, to: Text, day: Date) -> Connection {
     (fails NoConnection.unrelated) == every at: Meeting { not meet(units, from, to, day, at) }
   }
 
+  claim match refusal(units, from, to, day) {
+    some(reason) => fails NoConnection(given) and given == reason
+    none => succeeds and joins(units, from, to, day, result)
+  }
+
   if not units.has(from) or not units.has(to) { fail NoConnection.no_such_unit }
   first = chain_from(units, from, day)
   second = chain_from(units, to, day)
@@ -93,6 +131,15 @@ pub fn connect(units: Units, from: Text, to: Text, day: Date) -> Connection {
 // The first day after `day` on which either unit's chain changes course. Until then, `connect`
 // refuses them for the same reason as on `day`, or not at all.
 pub fn next_relink(units: Units, from: Text, to: Text, day: Date) -> Date? {
+  claim is_within(day, day, result)
+  claim every other: Date {
+    if is_within(other, day, result) {
+      refusal(units, from, to, other) == refusal(units, from, to, day)
+    }
+  } by {
+    same_courses_meet_alike(units, from, to, day, other)
+  }
+
   if not units.has(from) or not units.has(to) { return none }
   loops.earlier(loops.next_relink(units, from, day), loops.next_relink(units, to, day))
 }
@@ -126,14 +173,14 @@ pub fn Connection.factor(self) -> Positive {
 }
 
 // The product of the numerators of the steps' factors.
-spec fn numerators(steps: [Step]) -> Int {
+pub spec fn numerators(steps: [Step]) -> Int {
   claim result > 0
 
   last = steps.last() else return 1
   numerators(steps[..steps.size - 1]) * last.factor.numerator.value()
 }
 
-spec fn denominators(steps: [Step]) -> Int {
+pub spec fn denominators(steps: [Step]) -> Int {
   claim result > 0
 
   last = steps.last() else return 1

@@ -35,8 +35,12 @@ pub data Split { common: Nat, first: Nat, second: Nat }
 
 pub fn split(a: Nat, b: Nat) -> Split {
   require not b.is_zero()
+  claim result.first.value() * result.common.value() == a.value()
+  claim result.second.value() * result.common.value() == b.value()
+  claim are_coprime(result.first.value(), result.second.value())
 
   common = gcd(a, b)
+  proof quotients_are_coprime(a.value(), b.value(), common.value())
   Split { first: quotient(a, common), second: quotient(b, common), common }
 }
 

@@ -82,8 +82,20 @@ pub fn first_new_loop(was: Units, units: Units, origin: Text) -> Date? {
   }
 }
 
+// Whether the chain from `id` goes through the same units on both days.
+pub spec fn has_same_course(units: Units, id: Text, day: Date, other: Date) -> Bool {
+  every length: Length {
+    reached(units, id, other, length.steps) == reached(units, id, day, length.steps)
+  }
+}
+
 // The first day after `day` on which the chain from `id` goes through other units.
 pub fn next_relink(units: Units, id: Text, day: Date) -> Date? {
+  claim is_within(day, day, result)
+  claim every other: Date {
+    if is_within(other, day, result) { has_same_course(units, id, day, other) }
+  }
+
   :clear_until(change) = follow_chain(units, id, day) else panic("no stored chain loops")
   change
 }
@@ -99,6 +111,12 @@ fn follow_chain(units: Units, origin: Text, day: Date) -> Outcome {
     }
   }
 
+  claim if result is :clear_until(end) {
+    is_within(day, day, end) and every other: Date {
+      if is_within(other, day, end) { has_same_course(units, origin, day, other) }
+    }
+  }
+
   var current: Text = origin, change: Date? = none
   spec var steps = 0
   loop {
@@ -107,6 +125,10 @@ fn follow_chain(units: Units, origin: Text, day: Date) -> Outcome {
       if is_within(other, day, change) {
         reached(units, origin, other, steps) == current and stays_away(units, origin, other, steps)
       }
+    }
+
+    invariant every other: Date {
+      if is_within(other, day, change) { runs_alike(units, origin, day, other, steps) }
     }
 
     link = link_from(units, current, day)
@@ -121,6 +143,12 @@ fn follow_chain(units: Units, origin: Text, day: Date) -> Outcome {
         if is_within(other, day, change) { not loops_back(units, origin, other) }
       } by {
         ended_chain_has_no_loop(units, origin, other, steps)
+      }
+
+      prove every other: Date {
+        if is_within(other, day, change) { has_same_course(units, origin, day, other) }
+      } by {
+        ended_chains_have_same_course(units, origin, day, other, steps)
       }
 
       return :clear_until(change)

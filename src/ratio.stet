@@ -33,9 +33,19 @@ pub spec fn Ratio.is_product(self, x: Ratio, y: Ratio) -> Bool {
   )
 }
 
+pub spec fn Ratio.is_sum(self, x: Ratio, y: Ratio) -> Bool {
+  @is_fraction(
+    x.numerator.value() * y.denominator.value() + y.numerator.value() * x.denominator.value(),
+    x.denominator.value() * y.denominator.value(),
+  )
+}
+
 pub spec fn Ratio.is_lowest(self) -> Bool { are_coprime(@numerator.value(), @denominator.value()) }
 
 pub fn zero() -> Ratio {
+  claim result.is_fraction(0, 1) and result.is_lowest()
+
+  proof divisors.one_is_coprime(0)
   Ratio { numerator: Integer.from_int(0), denominator: Nat.from_u64(1) }
 }
 
@@ -165,10 +175,23 @@ pub fn Ratio.times(self, other: Ratio) -> Ratio {
 
 // Only a divisor of both denominators can cancel, so this too is quick if either side is small.
 pub fn Ratio.plus(self, other: Ratio) -> Ratio {
+  claim result.is_sum(self, other)
+  claim if @is_lowest() and other.is_lowest() { result.is_lowest() }
+
   parts = divisors.split(@denominator, other.denominator)
   left = @numerator.mul(parts.second.to_integer())
   right = other.numerator.mul(parts.first.to_integer())
   sum = reduced(left.add(right), parts.common)
+  proof split_sum_is_exact(
+    @numerator.value(),
+    other.numerator.value(),
+    parts.first.value(),
+    parts.second.value(),
+    parts.common.value(),
+    sum.numerator.value(),
+    sum.denominator.value(),
+  )
+  proof split_sum_is_lowest(self, other, parts, sum)
   Ratio {
     numerator: sum.numerator,
     denominator: sum.denominator.mul(parts.first).mul(parts.second),

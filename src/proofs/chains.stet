@@ -92,3 +92,58 @@ pub proof fn reverse_undoes(
   ratio.product_is_exact(converted, quantity, n, d, out, above, below)
   ratio.inverse_undoes(quantity, converted, back, above, below)
 }
+
+// `joins` and `refusal` say just what `connect` gives, which is what /convert goes by.
+pub proof fn connect_agrees(units: Units, from: Text, to: Text, day: Date, connection: Connection) {
+  require joins(units, from, to, day, connection)
+  claim refusal(units, from, to, day) is none
+  claim if connect(units, from, to, day) returns found { found == connection }
+}
+
+proof fn same_courses_meet_alike(units: Units, from: Text, to: Text, day: Date, other: Date) {
+  claim if loops.has_same_course(units, from, day, other)
+      and loops.has_same_course(units, to, day, other) {
+    refusal(units, from, to, other) == refusal(units, from, to, day)
+  }
+
+  if loops.has_same_course(units, from, day, other)
+      and loops.has_same_course(units, to, day, other) {
+    prove every at: Meeting {
+      meet(units, from, to, other, at) == meet(units, from, to, day, at)
+    } by {
+      loops.same_course_at(units, from, day, other, loops.Length { steps: at.from })
+      loops.same_course_at(units, to, day, other, loops.Length { steps: at.to })
+    }
+  }
+}
+
+proof fn chain_stays(units: Units, id: Text, day: Date, other: Date, steps: [Step], count: Int) {
+  require follows_chain(units, id, day, steps), 0 <= count <= steps.size
+  require every step in steps {
+    in_force(units, step.unit, other) == in_force(units, step.unit, day)
+  }
+
+  claim every i in 0..=count { reached(units, id, other, i) == reached(units, id, day, i) }
+
+  if count > 0 { chain_stays(units, id, day, other, steps, count - 1) }
+}
+
+// A connection lasts for as long as the definitions that it uses, whatever happens to others.
+pub proof fn still_joins(
+  units: Units,
+  from: Text,
+  to: Text,
+  day: Date,
+  other: Date,
+  connection: Connection,
+) {
+  require joins(units, from, to, day, connection)
+  require every id: Text {
+    if connection.uses(id) { in_force(units, id, other) == in_force(units, id, day) }
+  }
+
+  claim joins(units, from, to, other, connection)
+
+  chain_stays(units, from, day, other, connection.from, connection.from.size)
+  chain_stays(units, to, day, other, connection.to, connection.to.size)
+}

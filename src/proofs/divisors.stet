@@ -129,3 +129,30 @@ pub proof fn divisors_are_coprime(a: Int, b: Int, c: Int, d: Int) {
   combines_through(1, c, d, a, b)
   coprime_either_way(a, b)
 }
+
+// Over their least common denominator, two fractions in lowest terms have a sum whose numerator is
+// coprime to the part of either denominator that isn't shared. These are a/(b g) and c/(d g).
+pub proof fn sum_is_coprime(a: Int, b: Int, c: Int, d: Int, g: Int) {
+  require are_coprime(a, b * g), are_coprime(b, d)
+  claim are_coprime(a * d + c * b, b)
+
+  prove every w: Weights {
+    if is_sum(1, w, a, b * g) { are_coprime(a, b) }
+  } by {
+    combines_by(1, w.x, a, w.y * g, b)
+  }
+
+  coprime_either_way(b, d)
+  product_is_coprime(a, d, b)
+  prove every w: Weights {
+    if is_sum(1, w, a * d, b) { are_coprime(a * d + c * b, b) }
+  } by {
+    combines_by(1, w.x, a * d + c * b, w.y - w.x * c, b)
+  }
+}
+
+pub proof fn divides_itself(n: Int) {
+  claim divides(n, n)
+
+  combines_by(n, 1, n, 0, 0)
+}

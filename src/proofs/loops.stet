@@ -108,3 +108,39 @@ pub proof fn same_links_keep_no_loops(was: Units, units: Units, edited: Text) {
     }
   }
 }
+
+// The chain from `id` goes through the same units on both days, for this many steps.
+spec fn runs_alike(units: Units, id: Text, day: Date, other: Date, steps: Int) -> Bool {
+  steps <= 0
+    or (reached(units, id, other, steps) == reached(units, id, day, steps)
+      and runs_alike(units, id, day, other, steps - 1))
+}
+
+proof fn runs_alike_at(units: Units, id: Text, day: Date, other: Date, steps: Int, fewer: Int) {
+  require runs_alike(units, id, day, other, steps), fewer <= steps
+  claim reached(units, id, other, fewer) == reached(units, id, day, fewer)
+
+  if 0 < fewer < steps { runs_alike_at(units, id, day, other, steps - 1, fewer) }
+}
+
+proof fn ended_chains_have_same_course(units: Units, id: Text, day: Date, other: Date, steps: Int) {
+  require steps >= 1, runs_alike(units, id, day, other, steps - 1)
+  require reached(units, id, day, steps) is none, reached(units, id, other, steps) is none
+  claim has_same_course(units, id, day, other)
+
+  prove every length: Length {
+    reached(units, id, other, length.steps) == reached(units, id, day, length.steps)
+  } by {
+    if length.steps < steps {
+      runs_alike_at(units, id, day, other, steps - 1, length.steps)
+    } else {
+      steps_add(units, id, day, steps, length.steps - steps)
+      steps_add(units, id, other, steps, length.steps - steps)
+    }
+  }
+}
+
+pub proof fn same_course_at(units: Units, id: Text, day: Date, other: Date, length: Length) {
+  require has_same_course(units, id, day, other)
+  claim reached(units, id, other, length.steps) == reached(units, id, day, length.steps)
+}

@@ -113,3 +113,50 @@ pub proof fn lowest_product_is_unique(a: Ratio, b: Ratio, x: Ratio, y: Ratio) {
   same_fraction(a, above, below, b.numerator.value(), b.denominator.value())
   lowest_is_unique(a, b)
 }
+
+// A sum's value doesn't depend on which fractions its operands are written as.
+pub proof fn sum_is_exact(sum: Ratio, x: Ratio, a: Int, b: Int, y: Ratio, c: Int, d: Int) {
+  require sum.is_sum(x, y), x.is_fraction(a, b), y.is_fraction(c, d)
+  claim sum.is_fraction(a * d + c * b, b * d)
+
+  spec (xn, xd) = (x.numerator.value(), x.denominator.value())
+  spec (yn, yd) = (y.numerator.value(), y.denominator.value())
+  same_fraction(sum, xn * yd + yn * xd, xd * yd, a * d + c * b, b * d)
+}
+
+// If n/m is (a d + c b)/g, then n/(m b d) is a/(b g) + c/(d g).
+proof fn split_sum_is_exact(a: Int, c: Int, b: Int, d: Int, g: Int, n: Int, m: Int) {
+  require n * g == (a * d + c * b) * m
+  claim n * ((b * g) * (d * g)) == (a * (d * g) + c * (b * g)) * (m * b * d)
+}
+
+// `sum` is the numerator of x + y over just the shared part of their denominators, and then
+// reduced. If x and y are in lowest terms, nothing is left to cancel with the other two parts.
+proof fn split_sum_is_lowest(x: Ratio, y: Ratio, parts: divisors.Split, sum: Ratio) {
+  spec (xn, yn) = (x.numerator.value(), y.numerator.value())
+  spec (first, second, common) = (parts.first.value(), parts.second.value(), parts.common.value())
+  spec (above, below) = (sum.numerator.value(), sum.denominator.value())
+
+  require first * common == x.denominator.value(), second * common == y.denominator.value()
+  require are_coprime(first, second), sum.is_lowest()
+  require sum.is_fraction(xn * second + yn * first, common)
+
+  claim if x.is_lowest() and y.is_lowest() { are_coprime(above, below * first * second) }
+
+  if x.is_lowest() and y.is_lowest() {
+    spec whole = xn * second + yn * first
+    divisors.coprime_either_way(first, second)
+    divisors.sum_is_coprime(xn, first, yn, second, common)
+    divisors.sum_is_coprime(yn, second, xn, first, common)
+    divisors.coprime_either_way(whole, first)
+    divisors.coprime_either_way(whole, second)
+    divisors.product_is_coprime(first, second, whole)
+
+    // The reduced numerator divides the whole one, so it's coprime to both parts too.
+    divisors.lowest_terms_divide(above, below, whole, common)
+    divisors.divides_itself(first * second)
+    divisors.divisors_are_coprime(above, first * second, whole, first * second)
+    divisors.coprime_either_way(above, below)
+    divisors.product_is_coprime(below, first * second, above)
+  }
+}
