@@ -1,9 +1,11 @@
 // What some amounts come to in another unit, and for how many days that stays so.
+part proofs/readings
+
 import time { Date }
-import ./chains { Connection, NoConnection }
-import ./history { Definition }
+import ./chains { Connection, NoConnection, Step, denominators, numerators }
+import ./history { Definition, is_within }
 import ./loops { earlier }
-import ./ratio { Ratio }
+import ./ratio { Fraction, Ratio }
 import ./spans { Span }
 import ./units { Units }
 
@@ -24,6 +26,17 @@ pub data Reading { span: Span, outcome: Outcome }
 // Returns the reading that starts on the span's first day. It ends when its definitions or its
 // refusal change, or else with the span.
 pub fn first_reading(units: Units, amounts: [Amount], to: Text, span: Span) -> Reading {
+  claim result.span.start == span.start
+  claim every day: Date {
+    if result.span.has(day) { is_right(units, amounts, to, day, result.outcome) }
+  }
+
+  // It only ends early on a day that has other definitions, or another refusal.
+  claim result.span.until == span.until
+    or (result.span.until is some(end)
+      and span.has(end)
+      and not stands(units, amounts, to, end, result.outcome))
+
   connections = connect_all(units, amounts, to, span.start) catch refusal {
     until = end_of_refusal(units, amounts, to, span, refusal)
     return Reading { span: Span { ..span, until }, outcome: :refused(refusal) }
@@ -31,15 +44,38 @@ pub fn first_reading(units: Units, amounts: [Amount], to: Text, span: Span) -> R
 
   // While these definitions are in force, no other can change how the units are connected.
   (citations, superseded) = cite(units, defined_units(connections), span.start)
+  sum = Sum { quantity: add_up(amounts, connections), citations }
+  prove explains(units, amounts, to, span.start, connections, sum)
+  prove every day: Date {
+    if is_within(day, span.start, superseded) {
+      explains(units, amounts, to, day, connections, sum)
+    }
+  } by {
+    sum_stays_right(units, amounts, to, span.start, day, connections, sum)
+  }
+
   Reading {
     span: Span { ..span, until: earlier(span.until, superseded) },
-    outcome: :converted(Sum { quantity: add_up(amounts, connections), citations }),
+    outcome: :converted(sum),
   }
 }
 
 fn connect_all(units: Units, amounts: [Amount], to: Text, day: Date) -> List<Connection> {
+  claim if succeeds { all_join(units, amounts, to, day, result) }
+  claim if succeeds {
+    every amount in amounts { chains.refusal(units, amount.unit, to, day) is none }
+  }
+
+  claim if fails Refusal(refusal) { is_first_refusal(units, amounts, to, day, refusal) }
+
   var connections = List<Connection>()
   for at, amount in amounts {
+    invariant connections.size == at
+    invariant every i in 0..at {
+      chains.refusal(units, amounts[i].unit, to, day) is none
+        and chains.joins(units, amounts[i].unit, to, day, connections[i])
+    }
+
     connection = chains.connect(units, amount.unit, to, day) catch reason {
       fail Refusal { at, reason }
     }
@@ -51,9 +87,21 @@ fn connect_all(units: Units, amounts: [Amount], to: Text, day: Date) -> List<Con
 }
 
 fn add_up(amounts: [Amount], connections: [Connection]) -> Ratio {
+  require connections.size == amounts.size
+  claim is_exact_sum(result, amounts, connections)
+
   var sum = ratio.zero()
   for at, amount in amounts {
-    sum = sum.plus(amount.quantity.times(connections[at].factor()))
+    invariant sum.is_fraction(
+      exact_sum(amounts, connections, at).above,
+      exact_sum(amounts, connections, at).below,
+    )
+
+    spec before = sum
+    factor = connections[at].factor()
+    converted = amount.quantity.times(factor)
+    sum = sum.plus(converted)
+    proof adds_next(amounts, connections, at, before, factor, converted, sum)
   }
 
   sum
@@ -61,29 +109,71 @@ fn add_up(amounts: [Amount], connections: [Connection]) -> Ratio {
 
 // The units whose definitions the connections use, in order and each once.
 fn defined_units(connections: [Connection]) -> List<Text> {
+  claim every id: Text { result.has(id) == is_used(connections, id) }
+  claim every i in 1..result.size { result[i - 1] < result[i] }
+
   var ids = Set<Text>()
-  for connection in connections {
-    for step in connection.from { ids.add(step.unit) }
-    for step in connection.to { ids.add(step.unit) }
+  for at, connection in connections {
+    invariant every id: Text { ids.has(id) == is_used(connections[..at], id) }
+
+    add_units(edit ids, connection.from)
+    add_units(edit ids, connection.to)
   }
 
   ids.keys().sorted()
 }
 
+fn add_units(edit ids: Set<Text>, steps: [Step]) {
+  claim every id: Text {
+    ids.has(id) == ((old ids).has(id) or any step in steps { step.unit == id })
+  }
+
+  for step in steps { ids.add(step.unit) }
+}
+
 // Returns the units' definitions on `day`, and the first day on which one of them is superseded.
 fn cite(units: Units, ids: [Text], day: Date) -> (List<Citation>, Date?) {
-  var citations = List<Citation>(), superseded: Date? = none
-  for id in ids {
-    found = units.read<(Definition, Date?)?>(id, unit => {
-      (try unit.history.in_force(day), unit.history.next_start(day))
-    })
+  claim result.0.size == ids.size and every i in 0..ids.size { result.0[i].id == ids[i] }
+  claim is_within(day, day, result.1)
+  claim every other: Date {
+    if is_within(other, day, result.1) { are_in_force(units, result.0, other) }
+  }
 
-    some(some((definition, next))) = found else panic("a step has a definition in force")
+  claim if result.1 is some(end) { not are_in_force(units, result.0, end) }
+
+  var citations = List<Citation>(), superseded: Date? = none
+  for at, id in ids {
+    invariant citations.size == at and every i in 0..at { citations[i].id == ids[i] }
+    invariant is_within(day, day, superseded)
+    invariant every other: Date {
+      if is_within(other, day, superseded) { are_in_force(units, citations, other) }
+    }
+
+    invariant if superseded is some(end) { not are_in_force(units, citations, end) }
+
+    (definition, next) = definition_on(units, id, day)
     citations.push(Citation { id, definition })
     superseded = earlier(superseded, next)
   }
 
   (citations, superseded)
+}
+
+// Returns a unit's definition on `day`, and the day on which it's superseded.
+fn definition_on(units: Units, id: Text, day: Date) -> (Definition, Date?) {
+  claim is_within(day, day, result.1)
+  claim every other: Date {
+    if is_within(other, day, result.1) { chains.in_force(units, id, other) == result.0 }
+  }
+
+  claim if result.1 is some(end) { chains.in_force(units, id, end) != result.0 }
+
+  found = units.read<(Definition, Date?)?>(id, unit => {
+    (try unit.history.in_force(day), unit.history.next_start(day))
+  })
+
+  some(some(dated)) = found else panic("a step has a definition in force")
+  dated
 }
 
 // A refusal can only change on a day when one of the chains that led to it changes course, so this
@@ -95,9 +185,24 @@ fn end_of_refusal(
   span: Span,
   refusal: Refusal,
 ) -> Date? {
+  proved require is_first_refusal(units, amounts, to, span.start, refusal)
+  claim every day: Date {
+    if is_within(day, span.start, result) { is_first_refusal(units, amounts, to, day, refusal) }
+  }
+
+  claim result == span.until
+    or (result is some(end)
+      and span.has(end)
+      and not is_first_refusal(units, amounts, to, end, refusal))
+
   tried = amounts[..refusal.at + 1]
   var day = span.start
   loop {
+    invariant span.has(day)
+    invariant every other: Date {
+      if span.start <= other <= day { is_first_refusal(units, amounts, to, other, refusal) }
+    }
+
     day = next_relink(units, tried, to, day) else return span.until
     if span.until is some(end) and end <= day { return end }
     if refusal_on(units, tried, to, day) != refusal { return day }
@@ -105,12 +210,25 @@ fn end_of_refusal(
 }
 
 fn refusal_on(units: Units, amounts: [Amount], to: Text, day: Date) -> Refusal? {
+  claim every refusal: Refusal {
+    (result == refusal) == is_first_refusal(units, amounts, to, day, refusal)
+  }
+
   _ = connect_all(units, amounts, to, day) catch refusal { return refusal }
   none
 }
 
 // The first day after `day` on which one of the chains that connect the amounts changes course.
 fn next_relink(units: Units, amounts: [Amount], to: Text, day: Date) -> Date? {
+  claim is_within(day, day, result)
+  claim every other: Date {
+    if is_within(other, day, result) {
+      every amount in amounts {
+        chains.refusal(units, amount.unit, to, other) == chains.refusal(units, amount.unit, to, day)
+      }
+    }
+  }
+
   var next: Date? = none
   for amount in amounts {
     next = earlier(next, chains.next_relink(units, amount.unit, to, day))

@@ -1,4 +1,5 @@
 // Converts a whole record: each entry on all of its days, and the bounds of their total.
+import time { Date }
 import ./conversion { Quantity }
 import ./ratio { Ratio }
 import ./readings { Amount, Reading }
@@ -21,7 +22,42 @@ pub data Converted { entries: List<List<Reading>>, total: Total }
 
 pub type RecordRefusal = unknown_unit | term_too_long | too_many_items
 
+// Whether `found` follow one another from the entry's first day up to `until`. Each is right on all
+// of its days, and the next only begins when it no longer stands.
+spec fn are_readings_of(
+  units: Units,
+  entry: Entry,
+  to: Text,
+  found: [Reading],
+  until: Date?,
+) -> Bool {
+  found.size > 0
+    and found[0].span.start == entry.span.start
+    and found[found.size - 1].span.until == until
+    and (every reading in found { is_always_right(units, entry, to, reading) })
+    and every i in 1..found.size {
+      found[i - 1].span.until == found[i].span.start
+        and not readings.stands(units, entry.amounts, to, found[i].span.start, found[i - 1].outcome)
+    }
+}
+
+spec fn is_always_right(units: Units, entry: Entry, to: Text, reading: Reading) -> Bool {
+  every day: Date {
+    if reading.span.has(day) {
+      readings.is_right(units, entry.amounts, to, day, reading.outcome)
+    }
+  }
+}
+
 pub fn convert(units: Units, entries: [Entry], to: Text, limit: Size = max_items) -> Converted {
+  claim if succeeds {
+    result.entries.size == entries.size and every i in 0..entries.size {
+      are_readings_of(units, entries[i], to, result.entries[i], entries[i].span.until)
+    }
+  }
+
+  claim (fails RecordRefusal.unknown_unit) == not units.contents().has(to)
+
   if not units.has(to) { fail RecordRefusal.unknown_unit }
   var converted = List<List<Reading>>(), room = limit
   for entry in entries { converted.push(read_entry(units, entry, to, edit room)) }
@@ -32,8 +68,19 @@ pub fn convert(units: Units, entries: [Entry], to: Text, limit: Size = max_items
 // `room` is how many more items the record may have. One entry can have far more than fit, so this
 // stops as soon as it's used up.
 fn read_entry(units: Units, entry: Entry, to: Text, edit room: Size) -> List<Reading> {
+  claim if succeeds { are_readings_of(units, entry, to, result, entry.span.until) }
+  claim never (fails RecordRefusal.unknown_unit)
+
   var found = List<Reading>(), rest = entry.span
   loop {
+    invariant rest.until == entry.span.until
+    invariant if found.last() is some(last) {
+      are_readings_of(units, entry, to, found, rest.start)
+        and not readings.stands(units, entry.amounts, to, rest.start, last.outcome)
+    } else {
+      rest.start == entry.span.start
+    }
+
     reading = readings.first_reading(units, entry.amounts, to, rest)
     room = Size.of(room - count_items(reading)) else fail RecordRefusal.too_many_items
     if reading.outcome is :converted(sum) { check_terms(sum.quantity) }

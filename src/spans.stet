@@ -1,9 +1,12 @@
 // The days that a date in a record may mean.
 import time { Date, YearMonth }
+import ./history { is_within }
 
 // The days from `start` up to but not including `until`, which is none if they run to the end of
 // 9999.
 pub data Span { start: Date, until: Date? } where if until is some(end) { start < end }
+
+pub spec fn Span.has(self, day: Date) -> Bool { is_within(day, @start, @until) }
 
 // Reads a day, a month or a year, or two of those joined by a slash, as in "1712-09-29/1713".
 // Returns none for a span with no days.
