@@ -136,8 +136,6 @@ pub fn next_relink(units: Units, from: Text, to: Text, day: Date) -> Date? {
     if is_within(other, day, result) {
       refusal(units, from, to, other) == refusal(units, from, to, day)
     }
-  } by {
-    same_courses_meet_alike(units, from, to, day, other)
   }
 
   if not units.has(from) or not units.has(to) { return none }

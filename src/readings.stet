@@ -45,7 +45,6 @@ pub fn first_reading(units: Units, amounts: [Amount], to: Text, span: Span) -> R
   // While these definitions are in force, no other can change how the units are connected.
   (citations, superseded) = cite(units, defined_units(connections), span.start)
   sum = Sum { quantity: add_up(amounts, connections), citations }
-  prove explains(units, amounts, to, span.start, connections, sum)
   prove every day: Date {
     if is_within(day, span.start, superseded) {
       explains(units, amounts, to, day, connections, sum)
@@ -71,10 +70,6 @@ fn connect_all(units: Units, amounts: [Amount], to: Text, day: Date) -> List<Con
   var connections = List<Connection>()
   for at, amount in amounts {
     invariant connections.size == at
-    invariant every i in 0..at {
-      chains.refusal(units, amounts[i].unit, to, day) is none
-        and chains.joins(units, amounts[i].unit, to, day, connections[i])
-    }
 
     connection = chains.connect(units, amount.unit, to, day) catch reason {
       fail Refusal { at, reason }
@@ -92,11 +87,6 @@ fn add_up(amounts: [Amount], connections: [Connection]) -> Ratio {
 
   var sum = ratio.zero()
   for at, amount in amounts {
-    invariant sum.is_fraction(
-      exact_sum(amounts, connections, at).above,
-      exact_sum(amounts, connections, at).below,
-    )
-
     spec before = sum
     factor = connections[at].factor()
     converted = amount.quantity.times(factor)

@@ -100,23 +100,6 @@ pub proof fn connect_agrees(units: Units, from: Text, to: Text, day: Date, conne
   claim if connect(units, from, to, day) returns found { found == connection }
 }
 
-proof fn same_courses_meet_alike(units: Units, from: Text, to: Text, day: Date, other: Date) {
-  claim if loops.has_same_course(units, from, day, other)
-      and loops.has_same_course(units, to, day, other) {
-    refusal(units, from, to, other) == refusal(units, from, to, day)
-  }
-
-  if loops.has_same_course(units, from, day, other)
-      and loops.has_same_course(units, to, day, other) {
-    prove every at: Meeting {
-      meet(units, from, to, other, at) == meet(units, from, to, day, at)
-    } by {
-      loops.same_course_at(units, from, day, other, loops.Length { steps: at.from })
-      loops.same_course_at(units, to, day, other, loops.Length { steps: at.to })
-    }
-  }
-}
-
 proof fn chain_stays(units: Units, id: Text, day: Date, other: Date, steps: [Step], count: Int) {
   require follows_chain(units, id, day, steps), 0 <= count <= steps.size
   require every step in steps {

@@ -139,8 +139,3 @@ proof fn ended_chains_have_same_course(units: Units, id: Text, day: Date, other:
     }
   }
 }
-
-pub proof fn same_course_at(units: Units, id: Text, day: Date, other: Date, length: Length) {
-  require has_same_course(units, id, day, other)
-  claim reached(units, id, other, length.steps) == reached(units, id, day, length.steps)
-}

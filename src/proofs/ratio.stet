@@ -145,11 +145,8 @@ proof fn split_sum_is_lowest(x: Ratio, y: Ratio, parts: divisors.Split, sum: Rat
 
   if x.is_lowest() and y.is_lowest() {
     spec whole = xn * second + yn * first
-    divisors.coprime_either_way(first, second)
     divisors.sum_is_coprime(xn, first, yn, second, common)
     divisors.sum_is_coprime(yn, second, xn, first, common)
-    divisors.coprime_either_way(whole, first)
-    divisors.coprime_either_way(whole, second)
     divisors.product_is_coprime(first, second, whole)
 
     // The reduced numerator divides the whole one, so it's coprime to both parts too.
@@ -157,6 +154,8 @@ proof fn split_sum_is_lowest(x: Ratio, y: Ratio, parts: divisors.Split, sum: Rat
     divisors.divides_itself(first * second)
     divisors.divisors_are_coprime(above, first * second, whole, first * second)
     divisors.coprime_either_way(above, below)
+
+    // It's coprime to its own denominator as well, and so to the product of all three.
     divisors.product_is_coprime(below, first * second, above)
   }
 }

@@ -136,6 +136,8 @@ proof fn adds_next(
     numerators(from) * denominators(to),
     denominators(from) * numerators(to),
   )
+
+  // Both operands are exact, so their sum is.
   spec last = exact_product(quantity, connections[at])
   ratio.sum_is_exact(sum, before, done.above, done.below, converted, last.above, last.below)
 }
