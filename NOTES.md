@@ -17,6 +17,9 @@ None.
    hand.
 9. One reply to a record never mixes definitions from before and after an edit, and reflects every
    edit that was acknowledged before I asked.
+10. A move changes one definition's start and nothing else. No definition is lost, doubled or otherwise
+    altered.
+11. I never see a move half done, even after a crash.
 
 ## Other rules
 - Dates are Gregorian, also before a region adopted that calendar, and run from the year 0000 to 9999.
@@ -27,8 +30,13 @@ None.
 - A factor is positive. A quantity may be zero or negative.
 - A unit's id never changes, and a unit can't be deleted. Any editor may edit any unit.
 - If two editors write a definition with the same start, the later write wins.
-- Withdrawing a definition gives its days to its predecessor, and is refused if that makes a loop. To
-  correct a start date, add the definition at the right date and withdraw the other.
+- Withdrawing a definition gives its days to its predecessor, and is refused if that makes a loop.
+- To correct a start date, move the definition, with `PATCH /units/:id/definitions/:start`. It may go
+  any distance, and past the unit's other definitions, but never onto one's start (`taken`). A unit that
+  has 200 definitions can still have one moved.
+- A move is refused (`loop`) if a chain would loop once it's made, since rule 2 comes first. That may be
+  on days that the moved definition gains, or on days that it leaves to another.
+- A move to the start that a definition already has changes nothing, and so ends no derived factor.
 - A derived factor depends on the units whose definitions it multiplies, and not on the one where the
   chains meet. Any edit to those units' definitions ends it, even one for another period. It's also
   forgotten after a day, at a restart, or when the cache is full.
