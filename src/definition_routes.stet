@@ -13,6 +13,7 @@ import ./units { UnitId, Units }
 pub fn add_routes(edit router: http.Router<Text>) {
   router.read("GET /units/:id/definitions", list)
   router.write("PUT /units/:id/definitions/:start", define)
+  router.write("PATCH /units/:id/definitions/:start", move)
   router.write("DELETE /units/:id/definitions/:start", withdraw)
 }
 
@@ -81,6 +82,15 @@ fn save_definition(edit units: Units, id: Str, start: Date, new: NewDefinition) 
 
 fn parse_factor(text: Str) -> Factor? { Factor.of(try ratio.parse(text)) }
 
+data NewStart is Json { start: Date }
+
+fn move(editor: SignedIn<Text>, request: Request, id: Str, start: Date, new: NewStart) -> Response {
+  database.write(request, editor, (state, _) => {
+    editing.move(edit state.units, id, start, new.start) catch refusal { fail to_error(refusal) }
+    http.json_of(200, history_view(state, id))
+  })
+}
+
 fn withdraw(editor: SignedIn<Text>, request: Request, id: Str, start: Date) -> Response {
   claim before editing.withdraw(_, unit, day) { unit == id and day == start }
 
@@ -100,6 +110,8 @@ fn to_error(refusal: Refusal) -> error.Error {
       "A unit can have at most {max_definitions} definitions.",
       code: "too_many_definitions",
     )
+    :start_taken =>
+      error.conflict("Another of the unit's definitions starts on that day.", code: "taken")
     :loops_on(day) => error.with_sentence(
       error.conflict(code: "loop"),
       "The unit's chain of definitions would loop back to it.",

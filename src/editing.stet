@@ -10,6 +10,7 @@ pub type Refusal =
   | no_such_definition
   | unknown_reference
   | too_many_definitions
+  | start_taken
   | loops_on(Date)
 
 // Whether nothing has changed but the definition of `id` that starts on `start`, and its revision.
@@ -77,6 +78,18 @@ pub fn withdraw(edit units: Units, id: Str, start: Date) {
   unit = units.get(id) else fail Refusal.no_such_unit
   if not unit.history.has_start(start) { fail Refusal.no_such_definition }
   revised = unit.history.without_definition(start)
+  put_without_loops(edit units, id, Unit { ..unit, history: revised })
+}
+
+// Gives a definition another start. That can make a loop on the days that it gains, or on those
+// that it leaves to another. Only the finished move is searched, since half of one may loop when
+// the whole doesn't.
+pub fn move(edit units: Units, id: Str, start: Date, new_start: Date) {
+  unit = units.get(id) else fail Refusal.no_such_unit
+  if not unit.history.has_start(start) { fail Refusal.no_such_definition }
+  if new_start == start { return }
+  if unit.history.has_start(new_start) { fail Refusal.start_taken }
+  revised = unit.history.with_start_moved(start, new_start)
   put_without_loops(edit units, id, Unit { ..unit, history: revised })
 }
 

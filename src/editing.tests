@@ -42,6 +42,25 @@ test "a definition can't be withdrawn if its predecessor would then close a loop
   expect withdraw(edit units, "a", date("1800-01-01")) fails Refusal.loops_on(date("1800-01-01"))
 }
 
+test "a move can't close a loop, on the days that a definition gains or on those that it leaves" {
+  var units = units_that_trade_places()
+  (id, start, new_start, first_loop) = each<(Str, Str, Str, Str)>(
+    ("b", "1800-01-01", "1799-12-31", "1799-12-31"),  // It starts earlier.
+    ("a", "1700-01-01", "1900-01-01", "1900-01-01"),  // It passes its successor.
+    ("a", "1800-01-01", "1800-01-02", "1800-01-01"),  // Its predecessor lasts a day longer,
+    ("a", "1800-01-01", "1600-01-01", "1800-01-01"),  // or for ever.
+  )
+  expect move(edit units, id, date(start), date(new_start)) fails Refusal.loops_on(date(first_loop))
+}
+
+test "a move is accepted even if half of it would make a loop" {
+  // This definition couldn't be withdrawn.
+  var units = units_that_trade_places()
+  move(edit units, "a", date("1800-01-01"), date("1750-01-01"))
+  expect units.get("a")?.history.definitions
+    == [definition("1700-01-01", "2", "b"), definition("1750-01-01", "3", "c")]
+}
+
 test "a unit has at most 200 definitions, which can still be corrected" {
   var units = three_units()
   for year in 1601..=1800 {

@@ -14,7 +14,7 @@ pub type Factor = Ratio where it.is_positive() and it.has_terms_below(factor_bou
 // From `start` on, one of the defined unit is `factor` of `unit`.
 pub data Definition { start: Date, factor: Factor, unit: Text }
 
-// `revision` counts the edits, so no two states of one unit's history have the same.
+// `revision` rises with each edit, so no two states of one unit's history have the same.
 pub type History { pub readonly definitions: List<Definition> = [], pub readonly revision: Int = 0 }
   where every i in 1..definitions.size { definitions[i - 1].start < definitions[i].start }
 
@@ -110,6 +110,14 @@ pub fn History.without_definition(self, start: Date) -> History {
   claim result.differs_only_on(self, start)
 
   History { definitions: @definitions.filter(each => each.start != start), revision: @revision + 1 }
+}
+
+// Gives the definition that starts on `start` a new start, which no definition has.
+pub fn History.with_start_moved(self, start: Date, new_start: Date) -> History {
+  proved require @starts_on(start) and not @starts_on(new_start)
+
+  definition = @in_force(start) else panic("a definition is in force on its start")
+  @without_definition(start).with_definition(Definition { ..definition, start: new_start })
 }
 
 fn History.count_started(self, day: Date) -> Int {

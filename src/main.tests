@@ -32,6 +32,11 @@ fn define(editor: TestClient, id: Str, start_day: Str, factor: Str, unit: Str) -
   editor.put("/units/{id}/definitions/{start_day}", body)
 }
 
+fn move(editor: TestClient, id: Str, start_day: Str, new_start: Str) -> Reply {
+  body = json.object().put("start", new_start).finish()
+  editor.patch("/units/{id}/definitions/{start_day}", body)
+}
+
 fn convert(quantity: Str, from: Str, to: Str, day: Str) -> Reply {
   anonymous().get("/convert?quantity={quantity}&from={from}&to={to}&date={day}")
 }
@@ -690,6 +695,167 @@ test "a spreadsheet won't turn an id into a date" {
   })
 }
 
+// The units and definitions that the cases of a move start from.
+fn add_misdated_measures(editor: TestClient) {
+  for id in ["litre", "pint", "peck", "bushel"] { _ = add_unit(editor, id) }
+  expect define(editor, "pint", "1600-01-01", "0.55", "litre").status() == 200
+  expect define(editor, "pint", "1825-05-01", "0.568", "litre").status() == 200
+  expect define(editor, "bushel", "1696-03-25", "64", "pint").status() == 200
+}
+
+// How many of `to` make one of `from`.
+fn size_on(day: Str, from: Str, to: Str) -> Text { convert("1", from, to, day).text_at("quantity") }
+
+fn definitions_of(id: Str) -> Text { anonymous().get("/units/{id}/definitions").body }
+
+test "an editor moves a definition, and conversions, records, the list and the sheet show it" {
+  with_server(() => {
+    editor = log_in("admin")
+    add_misdated_measures(editor)
+    expect size_on("1825-09-29", "bushel", "litre") == "4544/125"
+
+    moved = move(editor, "pint", "1825-05-01", "1826-01-01")
+    expect moved.status() == 200
+    expect moved.body
+      == `{"definitions":[{"start":"1600-01-01","until":"1826-01-01","factor":"11/20","unit":"litre"},`
+        + `{"start":"1826-01-01","until":null,"factor":"71/125","unit":"litre"}]}`
+
+    expect definitions_of("pint") == moved.body
+    expect size_on("1825-09-29", "bushel", "litre") == "176/5"
+    expect size_on("1825-12-31", "bushel", "litre") == "176/5"
+    expect size_on("1826-01-01", "bushel", "litre") == "4544/125"
+    expect readings_at(convert_record("litre", [entry("1825", "1 bushel")]), 0)
+      == ["1825-01-01 1826-01-01: 176/5 (35.20) bushel@1696 pint@1600"]
+    expect anonymous().get("/units/pint/definitions.csv").body
+      == sheet_header
+        + "pint,pint,Kent,1600-01-01,1826-01-01,11,20,litre\r\n"
+        + "pint,pint,Kent,1826-01-01,,71,125,litre\r\n"
+
+    again = move(editor, "pint", "1825-05-01", "1826-01-01")
+    expect again.status() == 404 and again.text_at("error") == "not_found"
+  })
+}
+
+test "a unit's only definition moves later or earlier, by any distance" {
+  with_server(() => {
+    editor = log_in("admin")
+    add_misdated_measures(editor)
+    expect move(editor, "bushel", "1696-03-25", "1700-01-01").status() == 200
+    too_early = convert("1", "bushel", "pint", "1699-12-31")
+    expect too_early.status() == 422 and too_early.text_at("error") == "unrelated"
+    expect size_on("1700-01-01", "bushel", "pint") == "64"
+
+    var current = "1700-01-01"
+    for day in ["1650-01-01", "9999-12-31", "0000-01-01"] {
+      expect move(editor, "bushel", current, day).status() == 200
+      expect size_on(day, "bushel", "pint") == "64"
+      current = day
+    }
+  })
+}
+
+// Gives the pint a third definition, and moves that from last to second.
+fn reorder_pint(editor: TestClient) -> Reply {
+  add_misdated_measures(editor)
+  expect move(editor, "pint", "1825-05-01", "1826-01-01").status() == 200
+  expect define(editor, "pint", "1900-01-01", "0.57", "litre").status() == 200
+  move(editor, "pint", "1900-01-01", "1700-01-01")
+}
+
+test "a definition moves past another, which keeps its own start" {
+  with_server(() => {
+    expect reorder_pint(log_in("admin")).json_at("definitions")
+      == `[{"start":"1600-01-01","until":"1700-01-01","factor":"11/20","unit":"litre"},`
+        + `{"start":"1700-01-01","until":"1826-01-01","factor":"57/100","unit":"litre"},`
+        + `{"start":"1826-01-01","until":null,"factor":"71/125","unit":"litre"}]`
+
+    expect size_on("1750-01-01", "pint", "litre") == "57/100"
+    expect size_on("1950-01-01", "pint", "litre") == "71/125"
+  })
+}
+
+test "a move never overwrites a definition, and one to the same start changes nothing" {
+  with_server(() => {
+    editor = log_in("admin")
+    before = reorder_pint(editor).body
+    refusal = refused_edit("pint", () => move(editor, "pint", "1700-01-01", "1826-01-01"))
+    expect refusal.status() == 409 and refusal.text_at("error") == "taken"
+
+    derived_at = bushel_derived_at()
+    unmoved = move(editor, "pint", "1700-01-01", "1700-01-01")
+    expect unmoved.status() == 200 and unmoved.body == before
+    expect definitions_of("pint") == before and bushel_derived_at() == derived_at
+
+    // A real move ends the factor, even if it's in another period.
+    expect move(editor, "pint", "1826-01-01", "1827-01-01").status() == 200
+    expect bushel_derived_at() != derived_at
+  })
+}
+
+test "a mistaken move says why, and changes nothing" {
+  with_server(() => {
+    editor = log_in("admin")
+    before = reorder_pint(editor).body
+    for new_start in ["1700-02-29", "1701", "1701-02", ""] {
+      expect bad_field(move(editor, "pint", "1700-01-01", new_start)) == "start"
+    }
+
+    for body in [`{}`, `{"start":null}`, `{"start":1701}`] {
+      expect bad_field(editor.patch("/units/pint/definitions/1700-01-01", body)) == "start"
+    }
+
+    for (id, start_day, new_start) in [
+      ("pint", "1701-01-01", "1702-01-01"),
+      ("gallon", "1700-01-01", "1702-01-01"),
+      ("pint", "1700", "1702-01-01"),
+      ("pint", "1701-01-01", "1701-01-01"),
+      ("pint", "1701-01-01", "1826-01-01"),
+    ] {
+      missing = move(editor, id, start_day, new_start)
+      expect missing.status() == 404 and missing.text_at("error") == "not_found"
+    }
+
+    expect move(anonymous(), "pint", "1700-01-01", "1702-01-01").status() == 401
+    expect definitions_of("pint") == before
+  })
+}
+
+test "a move that would make a loop is refused, and changes nothing" {
+  with_server(() => {
+    editor = log_in("admin")
+    add_measures(editor)
+    expect define(editor, "pint", "1850-01-01", "1/64", "bushel").status() == 200
+    refusal = refused_edit("bushel", () => move(editor, "bushel", "1826-01-01", "1850-01-02"))
+    expect refusal.status() == 409 and refusal.text_at("error") == "loop"
+    expect refusal.text_at("date") == "1850-01-01"
+    expect move(editor, "bushel", "1826-01-01", "1850-01-01").status() == 200
+  })
+}
+
+test "a unit that has 200 definitions can have one moved" {
+  set_time_limit(2m)
+  with_server(() => {
+    editor = log_in("admin")
+    add_misdated_measures(editor)
+    for year in 1601..=1800 {
+      factor = if year == 1800 { "17" } else { "16" }
+      expect define(editor, "peck", "{year}-01-01", factor, "pint").status() == 200
+    }
+
+    expect move(editor, "peck", "1800-01-01", "1500-01-01").status() == 200
+    for is_restarted in [false, true] {
+      if is_restarted {
+        power_loss()
+        start([])
+      }
+
+      expect anonymous().get("/units/peck/definitions").int_at("definitions.size") == 200
+      expect size_on("1600-12-31", "peck", "pint") == "17"
+      expect size_on("1800-01-01", "peck", "pint") == "16"
+    }
+  })
+}
+
 fn send_edit(editor: TestClient, change: Edit) -> Reply {
   match change {
     :define(entry) => {
@@ -841,6 +1007,7 @@ fn set_up_editor(name: Str) -> Customer {
   for id in [pint, gill] { _ = add_unit(editor, id) }
   for start_day in ["1700-01-01", "1800-01-01"] { _ = define(editor, gill, start_day, "1/4", pint) }
   _ = editor.delete("/units/{gill}/definitions/1800-01-01")
+  _ = move(editor, gill, "1700-01-01", "1701-01-01")
   _ = editor.get("/convert?quantity=1&from={gill}&to={pint}&date=1750-01-01")
   _ = editor.post(
     "/convert/record",
