@@ -84,7 +84,22 @@ fn parse_factor(text: Str) -> Factor? { Factor.of(try ratio.parse(text)) }
 
 data NewStart is Json { start: Date }
 
-fn move(editor: SignedIn<Text>, request: Request, id: Str, start: Date, new: NewStart) -> Response {
+fn move(
+  editor: SignedIn<Text>,
+  request: Request,
+  id: Str,
+  start: Date,
+  body: http.Body,
+  wanted: http.Later<NewStart>,
+) -> Response {
+  // The library wouldn't name `start` if the body were empty, or had the day under another name.
+  _ = error.check_field(
+    "start",
+    json.try_decode<NewStart>(body.bytes.utf8_lossy()),
+    "must be a day, such as 1826-01-01",
+  )
+
+  new = wanted.read()
   database.write(request, editor, (state, _) => {
     editing.move(edit state.units, id, start, new.start) catch refusal { fail to_error(refusal) }
     http.json_of(200, history_view(state, id))

@@ -800,9 +800,14 @@ test "a mistaken move says why, and changes nothing" {
       expect bad_field(move(editor, "pint", "1700-01-01", new_start)) == "start"
     }
 
-    for body in [`{}`, `{"start":null}`, `{"start":1701}`] {
+    for body in [`{}`, `{"start":null}`, `{"start":1701}`, "", "[]", `{"date":"1701-01-01"}`] {
       expect bad_field(editor.patch("/units/pint/definitions/1700-01-01", body)) == "start"
     }
+
+    // A factor that's sent along isn't silently dropped.
+    extra =
+      editor.patch("/units/pint/definitions/1700-01-01", `{"start":"1701-01-01","factor":"2"}`)
+    expect extra.status() == 400 and extra.text_at("field") == "factor"
 
     for (id, start_day, new_start) in [
       ("pint", "1701-01-01", "1702-01-01"),
