@@ -7,7 +7,7 @@ import server/access_test { Customer }
 import server/request_search
 import server/scenarios { Reply, TestClient, anonymous, as_user, power_loss, start, wait }
 
-import ./model { Edit, Line, Model, Name }
+import ./model { Edit, Entry, Line, Model, Name }
 
 with scenarios
 
@@ -868,6 +868,7 @@ fn send_edit(editor: TestClient, change: Edit) -> Reply {
       define(editor, entry.unit.name, "1700-01-0{entry.start}", factor, entry.of.name)
     }
     :withdraw(unit, day) => editor.delete("/units/{unit}/definitions/1700-01-0{day}")
+    :move(unit, day, new_day) => move(editor, unit.name, "1700-01-0{day}", "1700-01-0{new_day}")
   }
 }
 
@@ -884,7 +885,7 @@ fn expect_same_factors(expected: Model, from: Name) {
 }
 
 // The conversions after each edit also fill the cache, so a stale factor would show after the next.
-test "edits and conversions agree with a plain model" (edits: [Edit; 12], watched: Name) {
+test "edits and conversions agree with a plain model" (edits: [Edit; 18], watched: Name) {
   set_time_limit(5m)
   with_server(() => {
     editor = log_in("admin")
@@ -901,12 +902,39 @@ test "edits and conversions agree with a plain model" (edits: [Edit; 12], watche
   })
 }
 
+// Generated moves seldom find a definition, so this tries every move of each one that was made.
+test "every move agrees with a plain model" (entries: [Entry; 8]) {
+  set_time_limit(5m)
+  with_server(() => {
+    editor = log_in("admin")
+    for name in Name.all { _ = add_unit(editor, name.name) }
+    var expected = Model {}
+    for each_entry in entries {
+      expect send_edit(editor, :define(each_entry)).status() == expected.apply(:define(each_entry))
+    }
+
+    for made in copy expected.entries {
+      for day in 2..=4 {
+        // An accepted move is undone, so that the next starts from the same definitions.
+        for change in [
+          Edit.move(made.unit, made.start, day),
+          Edit.move(made.unit, day, made.start),
+        ] {
+          expect send_edit(editor, change).status() == expected.apply(change)
+          listed = anonymous().get("/units/{made.unit}/definitions").json_at("definitions")
+          expect listed == expected.listing(made.unit)
+        }
+      }
+    }
+  })
+}
+
 fn line_entry(line: Line) -> Text {
   amounts = line.shares.map(share => "{share.halves}/2 {share.id()}")
   entry("1700-01-0{line.first_day()}/1700-01-0{line.last_day()}", amounts.join(", "))
 }
 
-test "records agree with a plain model after each edit" (edits: [Edit; 12], lines: [Line; 3]) {
+test "records agree with a plain model after each edit" (edits: [Edit; 18], lines: [Line; 3]) {
   set_time_limit(5m)
   with_server(() => {
     editor = log_in("admin")

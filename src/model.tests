@@ -8,7 +8,7 @@ pub type Term = Int where 1 <= it <= 9
 pub type StartDay = Int where 2 <= it <= 4
 
 pub data Entry { unit: Name, start: StartDay, numerator: Term, denominator: Term, of: Name }
-pub type Edit = define(Entry) | withdraw(Name, StartDay)
+pub type Edit = define(Entry) | withdraw(Name, StartDay) | move(Name, StartDay, StartDay)
 
 pub data Model { entries: List<Entry> = [] }
 
@@ -16,18 +16,26 @@ pub data Model { entries: List<Entry> = [] }
 pub fn Model.apply(edit self, change: Edit) -> Int {
   (unit, start) = match change {
     :define(entry) => (entry.unit, entry.start)
-    :withdraw(name, day) => (name, day)
+    :withdraw(name, day) | :move(name, day, _) => (name, day)
   }
 
   var next = Model { entries: @entries.filter(entry => entry.unit != unit or entry.start != start) }
   if change is :define(entry) { next.entries.push(entry) }
-  if change is :withdraw(_, _) and next == self { return 404 }
+  if change is not :define(_) and next == self { return 404 }
+  if change is :move(_, _, new_start) {
+    if next.entries.any(entry => entry.unit == unit and entry.start == new_start) { return 409 }
+    next.entries = @entries.map(entry => {
+      is_moved = entry.unit == unit and entry.start == start
+      Entry { ..entry, start: if is_moved { new_start } else { entry.start } }
+    })
+  }
+
   for day in 1..=5 {
     if Name.all.any(name => next.size_of(name, day) is none) { return 409 }
   }
 
   self = next
-  if change is :define(_) { 200 } else { 204 }
+  if change is :withdraw(_, _) { 204 } else { 200 }
 }
 
 // The unit's definitions, as the service should list them.
