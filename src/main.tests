@@ -970,6 +970,78 @@ test "a record that races with a correction is all from before it, or all from a
   })
 }
 
+test "of two moves that clash, just one is made" {
+  with_server(() => {
+    editor = log_in("admin")
+    add_misdated_measures(editor)
+    expect define(editor, "bushel", "1800-01-01", "36", "litre").status() == 200
+    expect define(editor, "pint", "1850-01-01", "1/64", "bushel").status() == 200
+
+    // They move the same definition, or move two to the same start, or make a loop together.
+    (moves, refusal) = each<(List<(Str, Str, Str)>, Str)>(
+      ([("pint", "1825-05-01", "1826-01-01"), ("pint", "1825-05-01", "1827-01-01")], "not_found"),
+      ([("pint", "1825-05-01", "1700-01-01"), ("pint", "1600-01-01", "1700-01-01")], "taken"),
+      ([("pint", "1850-01-01", "1830-01-01"), ("bushel", "1800-01-01", "1840-01-01")], "loop"),
+    )
+
+    replies = simulate(only: [], () => tasks.map_index(2, i => {
+      (id, start_day, new_start) = moves[i]
+      move(editor, id, start_day, new_start)
+    }))
+
+    winner = if replies[0].status() == 200 { 0 } else { 1 }
+    expect replies[1 - winner].text_at("error") == refusal
+    expect definitions_of(moves[winner].0) == replies[winner].body
+    expect replies[winner].int_at("definitions.size")
+      == if moves[winner].0 == "pint" { 3 } else { 2 }
+  })
+}
+
+// Each of the ways to look at the pint. Half a move would show in every one: with the definition
+// gone, 1 pint would be 11/20 litre in 1900, and with it doubled there would be two readings in
+// 1825.
+fn view_pint(way: Int) -> Reply {
+  match way {
+    0 => anonymous().get("/units/pint/definitions")
+    1 => anonymous().get("/units/pint/definitions.csv")
+    else => convert_record("litre", [entry("1825", "1 pint"), entry("1900", "1 pint")])
+  }
+}
+
+test "whatever fails, a move is seen whole or not at all, and an acknowledged one is kept" {
+  with_server(() => {
+    editor = log_in("admin")
+    add_misdated_measures(editor)
+    expect move(editor, "pint", "1825-05-01", "1826-01-01").status() == 200
+    after = List.filled_by(3, way => view_pint(way).body)
+    expect move(editor, "pint", "1826-01-01", "1825-05-01").status() == 200
+    before = List.filled_by(3, way => view_pint(way).body)
+    expect size_on("1825-09-29", "pint", "litre") == "71/125"
+
+    replies = simulate(() => tasks.map_index(4, i => {
+      if i == 3 { move(editor, "pint", "1825-05-01", "1826-01-01") } else { view_pint(i) }
+    }))
+
+    for way in 0..3 {
+      seen = replies[way]
+      if seen.end is :status(200) { expect seen.body == before[way] or seen.body == after[way] }
+    }
+
+    // The move may have been saved with no reply.
+    for is_restarted in [false, true] {
+      if is_restarted {
+        power_loss()
+        start([])
+      }
+
+      kept = List.filled_by(3, way => view_pint(way).body)
+      expect kept == after or (kept == before and replies[3].end is not :status(200))
+      expect size_on("1825-09-29", "pint", "litre")
+        == if kept == after { "11/20" } else { "71/125" }
+    }
+  })
+}
+
 fn add_gill_definition(editor: TestClient, i: Int) -> Reply {
   define(editor, "gill", "170{i}-01-01", "1/{i + 2}", "pint")
 }
