@@ -96,6 +96,20 @@ def check_refused_entry():
     ]
 
 
+def check_moves(token, factors):
+    """Moves the first of a unit's 200 definitions past all the others, and then back before them."""
+    editor, step = Client(token), 1
+    others = [(str(start_of(step, number)), str(factors[step][number])) for number in range(1, DEFINITIONS)]
+    for start, new_start in [(start_of(step, 0), "9999-12-31"), ("9999-12-31", "0000-01-01")]:
+        reply = json.loads(timed("move", lambda: editor.move(f"u{step}", start, new_start)))
+        listed = [(each["start"], each["factor"]) for each in reply["definitions"]]
+        assert listed == sorted(others + [(new_start, str(factors[step][0]))])
+
+    # The second of these searches the whole chain on every day.
+    timed("move the leaf later", lambda: editor.move("leaf", "0000-01-01", "9999-12-31"))
+    timed("move the leaf earlier", lambda: editor.move("leaf", "9999-12-31", "0000-01-01"))
+
+
 def main():
     random.seed(1)
     server = start_server()
@@ -111,6 +125,7 @@ def main():
         check_sheet(factors)
         check_loops(token)
         check_refused_entry()
+        check_moves(token, factors)
 
         server.terminate()
         assert server.wait(30) == 0, "the server didn't stop cleanly"

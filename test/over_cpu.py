@@ -67,6 +67,7 @@ def check_stopped_edits(token):
         ("add", "PUT", "1500-01-01", definition),
         ("correct", "PUT", "1000-01-02", definition),
         ("withdraw", "DELETE", "1000-01-02", None),
+        ("move", "PATCH", "1000-01-01", {"start": "1500-01-01"}),
     ]:
         path = f"/units/bushel/definitions/{start}"
         with ThreadPoolExecutor(1) as pool:
@@ -86,6 +87,7 @@ def check_accepted_edits(token):
     timed("correct a factor", lambda: editor.define("switch0", "1600-01-01", 3, "detour0"))
     timed("relink a month", lambda: editor.define("switch0", "1600-01-01", 3, "switch1"))
     timed("withdraw a month", lambda: editor.call("DELETE", f"{path}/1600-01-01", status=204))
+    timed("move by a day", lambda: editor.move("switch0", "1600-03-01", "1600-03-02"))
     timed("add a later unit", lambda: editor.define("switch0", "1900-01-01", 5, "litre"))
 
 
@@ -104,7 +106,7 @@ def main():
         server.wait()
         server = start_server()
         assert bushel()[0] == saved
-        for unit in ["add", "correct", "withdraw"]:
+        for unit in ["add", "correct", "withdraw", "move"]:
             Client().call("GET", f"/units/{unit}")
 
         check_accepted_edits(token)

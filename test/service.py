@@ -36,6 +36,9 @@ class Client:
         body = {"factor": str(factor), "unit": of}
         return self.call("PUT", f"/units/{unit}/definitions/{start}", body, status)
 
+    def move(self, unit, start, new_start, status=200):
+        return self.call("PATCH", f"/units/{unit}/definitions/{start}", {"start": str(new_start)}, status)
+
     def convert(self, quantity, source, target, day):
         text = self.call("GET", f"/convert?quantity={quantity}&from={source}&to={target}&date={day}")
         return json.loads(text)["quantity"]
