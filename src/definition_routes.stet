@@ -92,6 +92,13 @@ fn move(
   body: http.Body,
   wanted: http.Later<NewStart>,
 ) -> Response {
+  claim before save_move(_, _, unit, day, new_day) {
+    unit == id
+      and day == start
+      and last http.Later<NewStart>.read returned sent
+      and new_day == sent.start
+  }
+
   // The library wouldn't name `start` if the body were empty, or had the day under another name.
   _ = error.check_field(
     "start",
@@ -99,9 +106,22 @@ fn move(
     "must be a day, such as 1826-01-01",
   )
 
-  new = wanted.read()
+  save_move(editor, request, id, start, wanted.read().start)
+}
+
+fn save_move(
+  editor: SignedIn<Text>,
+  request: Request,
+  id: Str,
+  start: Date,
+  new_start: Date,
+) -> Response {
+  claim before editing.move(_, unit, day, new_day) {
+    unit == id and day == start and new_day == new_start
+  }
+
   database.write(request, editor, (state, _) => {
-    editing.move(edit state.units, id, start, new.start) catch refusal { fail to_error(refusal) }
+    editing.move(edit state.units, id, start, new_start) catch refusal { fail to_error(refusal) }
     http.json_of(200, history_view(state, id))
   })
 }

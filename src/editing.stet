@@ -24,6 +24,17 @@ pub spec fn only_edits(was: Units, units: Units, id: Text, start: Date) -> Bool 
     and after.history.revision > before.history.revision
 }
 
+// Whether nothing has changed but the start of one of the definitions of `id`, and its revision.
+spec fn only_moves(was: Units, units: Units, id: Text, start: Date, new_start: Date) -> Bool {
+  units.differs_only_at(was, id)
+    and was.row(id) is some(before)
+    and units.row(id) is some(after)
+    and after.name == before.name
+    and after.region == before.region
+    and after.history.is_move_of(before.history, start, new_start)
+    and after.history.revision > before.history.revision
+}
+
 // Whether a history has no room for a definition with this start, as an addition or a correction.
 spec fn is_full(history: History, start: Date) -> Bool {
   history.definitions.size + (if history.starts_on(start) { 0 } else { 1 }) > 200
@@ -85,6 +96,23 @@ pub fn withdraw(edit units: Units, id: Str, start: Date) {
 // that it leaves to another. Only the finished move is searched, since half of one may loop when
 // the whole doesn't.
 pub fn move(edit units: Units, id: Str, start: Date, new_start: Date) {
+  claim if has_sound_definitions(old units) { has_sound_definitions(units) }
+  claim if succeeds and has_no_loops(old units) { has_no_loops(units) }
+  claim if fails Refusal.loops_on(day) { loops.first_loops_on(old units, units, id, day) }
+  claim if (old units).row(id) is some(was) {
+    if not was.history.starts_on(start) {
+      fails Refusal.no_such_definition
+    } else if new_start == start {
+      succeeds and identical(units, old units)
+    } else if was.history.starts_on(new_start) {
+      fails Refusal.start_taken
+    } else {
+      (succeeds or fails Refusal.loops_on(_)) and only_moves(old units, units, id, start, new_start)
+    }
+  } else {
+    fails Refusal.no_such_unit
+  }
+
   unit = units.get(id) else fail Refusal.no_such_unit
   if not unit.history.has_start(start) { fail Refusal.no_such_definition }
   if new_start == start { return }

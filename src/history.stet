@@ -108,13 +108,30 @@ pub fn History.with_definition(self, take definition: Definition) -> History {
 pub fn History.without_definition(self, start: Date) -> History {
   claim not result.starts_on(start) and result.revision > @revision
   claim result.differs_only_on(self, start)
+  claim result.definitions.size == @definitions.size - if @starts_on(start) { 1 } else { 0 }
 
+  proof all_but_one_start_otherwise(self, start)
   History { definitions: @definitions.filter(each => each.start != start), revision: @revision + 1 }
+}
+
+// Whether this has the same definitions as `was`, but with `new_start` in place of `start`.
+pub spec fn History.is_move_of(self, was: History, start: Date, new_start: Date) -> Bool {
+  @definitions.size == was.definitions.size
+    and (every other in was.definitions {
+      @definitions.has(
+        if other.start == start { Definition { ..other, start: new_start } } else { other }
+      )
+    })
+    and every kept in @definitions {
+      was.definitions.has(if kept.start == new_start { Definition { ..kept, start } } else { kept })
+    }
 }
 
 // Gives the definition that starts on `start` a new start, which no definition has.
 pub fn History.with_start_moved(self, start: Date, new_start: Date) -> History {
   proved require @starts_on(start) and not @starts_on(new_start)
+  claim result.is_move_of(self, start, new_start) and result.revision > @revision
+  claim not result.starts_on(start)
 
   definition = @in_force(start) else panic("a definition is in force on its start")
   @without_definition(start).with_definition(Definition { ..definition, start: new_start })

@@ -8,6 +8,30 @@ proof fn splits_at(history: History, day: Date) {
     == history.definitions.size - if history.starts_on(day) { 1 } else { 0 }
 }
 
+proof fn all_but_one_start_otherwise(history: History, day: Date) {
+  claim history.definitions.count(each => each.start != day)
+    == history.definitions.size - if history.starts_on(day) { 1 } else { 0 }
+
+  splits_at(history, day)
+  prove history.definitions.count(each => each.start != day)
+    == history.definitions.count(each => each.start < day)
+      + history.definitions.count(each => each.start > day)
+}
+
+// A move changes no day before both of its starts, and none once a definition after both has begun.
+pub proof fn move_keeps_other_days(
+  was: History,
+  now: History,
+  start: Date,
+  new_start: Date,
+  day: Date,
+) {
+  require now.is_move_of(was, start, new_start)
+  require (day < start and day < new_start)
+    or any other in was.definitions { start < other.start and new_start < other.start <= day }
+  claim now.in_force(day) == was.in_force(day)
+}
+
 // An edit to one definition changes no day before its start, and none from its successor's on.
 pub proof fn edit_keeps_other_days(was: History, now: History, start: Date, day: Date) {
   require now.differs_only_on(was, start)
