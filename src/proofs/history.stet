@@ -8,14 +8,12 @@ proof fn splits_at(history: History, day: Date) {
     == history.definitions.size - if history.starts_on(day) { 1 } else { 0 }
 }
 
+// The definitions that don't start on a day are those before it and those after it.
 proof fn all_but_one_start_otherwise(history: History, day: Date) {
   claim history.definitions.count(each => each.start != day)
     == history.definitions.size - if history.starts_on(day) { 1 } else { 0 }
 
   splits_at(history, day)
-  prove history.definitions.count(each => each.start != day)
-    == history.definitions.count(each => each.start < day)
-      + history.definitions.count(each => each.start > day)
 }
 
 // A move changes no day before both of its starts, and none once a definition after both has begun.
