@@ -40,3 +40,41 @@ The worst is first.
 
 Smaller: a record with a field too many, such as an entry's `note`, gets 400 `unknown_name`. README.md
 doesn't list that code, and gives `bad_request` for a malformed record.
+
+## 2027-01-07, at d41a1ba: no bug found
+
+Tried on the built server, where the review above didn't look:
+- Data written by the first version (abebef8) and grown to 59,000 definitions, through compaction, a
+  kill and a clean stop. Every list and sheet, and 3,000 conversions each time, agreed with Python's
+  fractions. Paging while units were added neither skipped nor repeated one.
+- Idempotency keys reused with another body, path or editor, by a stranger, and after a restart.
+- An edit under way as its editor is removed, logs out or changes their password; four password changes
+  at once; a removed editor's name used again; and an ADMIN_NAME that an editor has.
+- Fields and parameters sent twice, other content types, 1 MB of malformed record, and 26 awkward names
+  in a sheet, which was read as text and not in a spreadsheet.
+- 5,145 decimals at and beside a half, to 0 to 20 places, and 144 fractions of 5,000 digits that are
+  hard to reduce. 10,000 conversions by huge factors, with hang-ups, while the cache overflowed.
+- A chain of 100,000 units, SIGTERM during records and edits, 24 of the largest replies at once in as
+  little as 256 MB, and 40 callers who never read theirs. Conversions and edits kept working under the
+  last two, and no acknowledged edit was lost.
+
+### For the owner to decide
+These are besides the five above, and none breaks a stated rule. The worst is first.
+
+1. **A definition can't be ended, so two units can't swap roles.** Enter the ligne as 1/864 toise from
+   1668-01-01, and the metre as 443.296 ligne from 1799-12-10. The toise of 1812-02-12, which was 2
+   metres, then gets 409 `loop`, and a toise in 1820 stays 27000/13853 metre, about 1.949. The only way
+   to keep both periods is to first redefine the metre in some other unit, such as a made-up one. An
+   abolished unit also converts for ever, with no warning. Should an editor be able to end a definition?
+2. **A changed ADMIN_PASSWORD is silently ignored.** After a restart with the same ADMIN_NAME and a new
+   password, the new one gets 401 and the old one still logs in. The log doesn't mention it, and
+   README.md only says that the settings make the first editor. An operator who does this after a leak
+   may believe that it's closed. Should the service or README.md warn of it?
+3. **A stranger can get a reply 100 times the size of their request.** A record repeats an unknown
+   unit's text in each reading, so a unit of 1 MB, after one whose link changed 200 times, gets a reply
+   of 100 MB. With 24 at once the server took 3 GB, though it kept answering. Should a unit's text in a
+   record be limited, as an id is?
+
+Smaller: when memory is short (STET_MEMORY=1G, with those 24 at once), a record that gets 200 alone may
+get 503, 507 or 422 `over_cpu`, which blames the record. README.md gives only 429 and 504 for a busy
+server.
