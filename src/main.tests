@@ -5,7 +5,9 @@ import tasks
 import time
 import server/access_test { Customer }
 import server/request_search
-import server/scenarios { Reply, TestClient, anonymous, as_user, power_loss, start, wait }
+import server/scenarios {
+  Reply, TestClient, anonymous, as_user, checkpoint, power_loss, start, wait,
+}
 
 import ./model { Edit, Entry, Line, Model, Name }
 
@@ -117,6 +119,52 @@ test "only an admin adds and removes editors, and what an editor entered stays" 
     expect admin.delete("/editors/{ann_id}").status() == 204
     expect add_unit(ann, "bushel").status() == 401
     expect anonymous().get("/units/pint").status() == 200
+  })
+}
+
+fn restart_with_admin(name: Str) {
+  start(["ADMIN_NAME={name}", "ADMIN_PASSWORD={name} password"])
+}
+
+fn id_of(name: Str) -> Text { anonymous().post("/login", credentials(name)).text_at("id") }
+
+const unused_password = "ADMIN_PASSWORD wasn't used"
+
+test "a new ADMIN_PASSWORD doesn't replace a password, and the log says so" {
+  with_server(() => {
+    since = checkpoint()
+    start(["ADMIN_NAME=admin", "ADMIN_PASSWORD=a fresh secret"])
+    expect anonymous().post("/login", `{"name":"admin","password":"a fresh secret"}`).status()
+      == 401
+    expect anonymous().post("/login", credentials("admin")).status() == 200
+    expect since.was_logged(unused_password) and not since.was_logged("a fresh secret")
+  })
+}
+
+test "a new admin shuts out a thief who changed the first one's password" {
+  with_server(() => {
+    (stolen, stolen_id) = (log_in("admin"), id_of("admin"))
+    add_measures(stolen)
+    before = definitions_of("bushel")
+    changed =
+      stolen.post("/password", `{"old_password":"admin password","password":"all mine now"}`)
+    thief = as_user("thief").with_login(changed)
+
+    restart_with_admin("second")
+    (second, second_id) = (log_in("second"), id_of("second"))
+    expect thief.delete("/editors/{second_id}").status() == 403
+    expect second.delete("/editors/{second_id}").status() == 403
+    expect second.delete("/editors/{stolen_id}").status() == 204
+
+    for is_restarted in [false, true] {
+      if is_restarted { restart_with_admin("admin") }
+      expect define(thief, "bushel", "1696-03-25", "1", "pint").status() == 401
+      expect anonymous().post("/login", `{"name":"admin","password":"all mine now"}`).status()
+        == 401
+      expect anonymous().post("/login", credentials("admin")).status() == 401
+    }
+
+    expect definitions_of("bushel") == before
   })
 }
 

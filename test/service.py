@@ -11,8 +11,8 @@ import time
 ADMIN = {"name": "admin", "password": "a long password"}
 
 
-def start_server():
-    settings = dict(os.environ, ADMIN_NAME=ADMIN["name"], ADMIN_PASSWORD=ADMIN["password"])
+def start_server(admin=ADMIN):
+    settings = dict(os.environ, ADMIN_NAME=admin["name"], ADMIN_PASSWORD=admin["password"])
     server = subprocess.Popen([os.environ["PROGRAM"]], env=settings, stdout=subprocess.PIPE, stderr=open("log", "a"))
     assert server.stdout.readline(), "the server didn't start"
     return server
@@ -52,9 +52,9 @@ class Client:
         return json.loads(self.call("POST", "/convert/record", {"to": target, "entries": written, **more}, status))
 
 
-def log_in():
+def log_in(admin=ADMIN):
     """Returns the admin's token."""
-    return json.loads(Client().call("POST", "/login", ADMIN))["token"]
+    return json.loads(Client().call("POST", "/login", admin))["token"]
 
 
 def timed(what, work):
