@@ -168,6 +168,69 @@ test "a new admin shuts out a thief who changed the first one's password" {
   })
 }
 
+// A restart with a name as ADMIN_NAME, or the latest admin adding an editor by that name.
+type Arrival = admin(Name) | editor(Name)
+
+data Account { name: Name, id: Text, client: TestClient, is_admin: Bool }
+
+// Returns the accounts that were made, earliest first.
+fn add_accounts(arrivals: [Arrival]) -> List<Account> {
+  var accounts = List<Account>()
+  for arrival in arrivals {
+    (:admin(name) | :editor(name)) = arrival
+    is_new = accounts.all(account => account.name != name)
+    if arrival is :admin(_) {
+      since = checkpoint()
+      restart_with_admin(name.name)
+      expect since.was_logged(unused_password) == not is_new
+    } else {
+      admin = accounts.last_where(account => account.is_admin) else continue
+      expect admin.client.post("/editors", credentials(name.name)).status()
+        == if is_new { 201 } else { 409 }
+    }
+
+    if is_new {
+      (id, client) = (id_of(name.name), log_in(name.name))
+      accounts.push(Account { name, id, client, is_admin: arrival is :admin(_) })
+    }
+  }
+
+  accounts
+}
+
+test "an admin removes editors and earlier admins, and nobody else" (
+  arrivals: [Arrival; 6],
+  removals: [(Name, Name); 6],
+) {
+  set_time_limit(2m)
+  with_server(() => {
+    var accounts = add_accounts(arrivals)
+    for (remover, removed) in removals {
+      at = accounts.find_where(account => account.name == remover) else continue
+      other_at = accounts.find_where(account => account.name == removed) else continue
+      (caller, other) = (copy accounts[at], copy accounts[other_at])
+      may_remove = caller.is_admin and (other_at < at or not other.is_admin)
+      expect caller.client.delete("/editors/{other.id}").status()
+        == if may_remove { 204 } else { 403 }
+
+      if may_remove {
+        _ = accounts.remove(other_at)
+        if other.is_admin { restart_with_admin(removed.name) }
+        expect add_unit(other.client, "pint").status() == 401
+        expect anonymous().post("/login", credentials(removed.name)).status() == 401
+      }
+    }
+
+    // Whatever has happened, one more admin can remove everyone who's left.
+    restart_with_admin("last")
+    (last, last_id) = (log_in("last"), id_of("last"))
+    for account in accounts {
+      expect account.client.delete("/editors/{last_id}").status() == 403
+      expect last.delete("/editors/{account.id}").status() == 204
+    }
+  })
+}
+
 test "an editor changes their password and logs out" {
   with_server(() => {
     before = log_in("admin")
