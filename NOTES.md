@@ -20,6 +20,7 @@ None.
 10. A move changes one definition's start and nothing else. No definition is lost, doubled or otherwise
     altered.
 11. I never see a move half done, even after a crash.
+12. A newly added admin can always remove an earlier one, and is never removed by one.
 
 ## Other rules
 - Dates are Gregorian, also before a region adopted that calendar, and run from the year 0000 to 9999.
@@ -65,5 +66,6 @@ None.
 - The admin chooses an editor's first password. An editor who forgets theirs is removed and added
   again, and what they entered stays. If the admin forgets theirs, starting the service with another
   ADMIN_NAME adds a second admin.
-- An admin can't be removed, even by another admin. One whose password has leaked keeps their access
-  until it's changed.
+- An admin's `role` is one more than the highest that anyone had when they were added, and they can
+  remove just those whose role is lower. Admins from before that rule all have the role 1, so they
+  can't remove each other. The editors that a removed admin added stay.

@@ -1,13 +1,34 @@
 // Editors' accounts. Every member is an editor, so nobody can sign up by themselves.
 import json { Json }
+import settings
 import server/account
 import server/http { Anyone, NoLimit, Request, Response, SignedIn, Staff }
 import server/members
 import server/verbs { Verbs }
 import ./state { database }
 
-// An admin is an editor who may also add and remove other editors.
+// An admin is an editor who may also add and remove other editors. This is the first one's role.
 pub const admin_role = 1
+
+// Adds the admin that the settings name, unless that name has been used.
+pub fn add_admin_from_env() {
+  name = settings.text("ADMIN_NAME") else return
+  roles = database.members().list().items.map(member => member.role)
+
+  // A member who has the name keeps their role, and the library warns if it's below the one given.
+  role = if database.members().by_name(name) is none { role_above(roles) } else { admin_role }
+  members.add_admin_from_env("ADMIN_NAME", "ADMIN_PASSWORD", database, role)
+  if database.members().list().items.size == roles.size {
+    Log.line("WARNING: ADMIN_NAME added nobody, so ADMIN_PASSWORD wasn't used")
+  }
+}
+
+// An admin can only remove those whose role is lower, so each new one has to outrank everyone.
+fn role_above(roles: [Int]) -> Int {
+  claim result >= admin_role and every role in roles { role < result }
+
+  max((roles.max() else 0) + 1, admin_role)
+}
 
 pub fn add_routes(edit router: http.Router<Text>) {
   router.write("POST /logout", log_out)

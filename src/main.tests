@@ -138,6 +138,7 @@ test "a new ADMIN_PASSWORD doesn't replace a password, and the log says so" {
       == 401
     expect anonymous().post("/login", credentials("admin")).status() == 200
     expect since.was_logged(unused_password) and not since.was_logged("a fresh secret")
+    expect not since.was_logged("no working admin")
   })
 }
 
@@ -165,6 +166,38 @@ test "a new admin shuts out a thief who changed the first one's password" {
     }
 
     expect definitions_of("bushel") == before
+  })
+}
+
+test "when two admins remove each other at once, the later one stays, and the other's edits end" {
+  with_server(() => {
+    (thief, thief_id) = (log_in("admin"), id_of("admin"))
+    add_measures(thief)
+    restart_with_admin("second")
+    (second, second_id) = (log_in("second"), id_of("second"))
+    replies = simulate(only: [], () => tasks.map_index(3, i => {
+      if i == 0 { return thief.delete("/editors/{second_id}") }
+      if i == 1 { return define(thief, "pint", "1800-01-01", "1", "litre") }
+      expect second.delete("/editors/{thief_id}").status() == 204
+      anonymous().get("/units/pint/definitions")
+    }))
+
+    // The thief is refused as outranked, or as one whose access has ended.
+    expect replies[0].status() is 401 | 403
+    expect definitions_of("pint") == replies[2].body
+    expect second.get("/editors").int_at("editors.size") == 1
+  })
+}
+
+test "a start that adds an admin, or names none, doesn't warn of the password" {
+  since = checkpoint()
+  scenarios.run(main, () => {
+    restart_with_admin("first")
+    restart_with_admin("second")
+    expect not since.was_logged(unused_password)
+
+    start(["ADMIN_NAME=third", "ADMIN_PASSWORD=short"])
+    expect since.was_logged(unused_password)
   })
 }
 
