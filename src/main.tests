@@ -1005,6 +1005,55 @@ test "a unit that has 200 definitions can have one moved" {
   })
 }
 
+fn tag_of(id: Str) -> Text { anonymous().get("/units/{id}/definitions").header("etag") }
+
+fn if_match(editor: TestClient, tag: Str) -> TestClient { editor.with_header("if-match", tag) }
+
+fn is_stale(reply: Reply) -> Bool {
+  reply.status() == 412 and reply.text_at("error") == "precondition_failed"
+}
+
+fn add_editor_named(name: Str) -> TestClient {
+  expect log_in("admin").post("/editors", credentials(name)).status() == 201
+  log_in(name)
+}
+
+test "a correction that comes after another editor's move is refused" {
+  with_server(() => {
+    (admin, ann) = (log_in("admin"), add_editor_named("ann"))
+    add_misdated_measures(admin)
+    first = tag_of("pint")
+    moved = move(ann, "pint", "1825-05-01", "1826-01-01")
+    expect moved.status() == 200 and moved.header("etag") != first
+
+    late = if_match(admin, first)
+    expect is_stale(define(late, "pint", "1825-05-01", "0.5683", "litre"))
+    expect is_stale(move(late, "pint", "1825-05-01", "1827-01-01"))
+    expect is_stale(late.delete("/units/pint/definitions/1600-01-01"))
+    expect definitions_of("pint") == moved.body and tag_of("pint") == moved.header("etag")
+  })
+}
+
+test "a tag outlasts a restart and other units' edits, but never comes back once it has ended" {
+  with_server(() => {
+    editor = log_in("admin")
+    add_misdated_measures(editor)
+    moved = move(editor, "pint", "1825-05-01", "1826-01-01")
+    expect define(editor, "bushel", "1696-03-25", "63", "pint").status() == 200
+    expect editor.put("/units/pint", `{"name":"Corn pint","region":"Kent"}`).status() == 200
+    power_loss()
+    start([])
+
+    as_moved = if_match(editor, moved.header("etag"))
+    corrected = define(as_moved, "pint", "1826-01-01", "0.5683", "litre")
+    expect corrected.status() == 200 and size_on("1900-01-01", "pint", "litre") == "5683/10000"
+
+    as_corrected = if_match(editor, corrected.header("etag"))
+    expect define(as_corrected, "pint", "1826-01-01", "0.568", "litre").body == moved.body
+    expect is_stale(define(as_moved, "pint", "1826-01-01", "0.5683", "litre"))
+  })
+}
+
 fn send_edit(editor: TestClient, change: Edit) -> Reply {
   match change {
     :define(entry) => {
