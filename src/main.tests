@@ -1122,6 +1122,93 @@ test "every move agrees with a plain model" (entries: [Entry; 8]) {
   })
 }
 
+// How many changes ago an editor read a unit's definitions.
+type Age = Int where 0 <= it <= 2
+
+test "a tagged edit is made as any other if its unit is unchanged, and otherwise never" (
+  edits: [(Edit, Age); 24],
+) {
+  set_time_limit(5m)
+  with_server(() => {
+    editor = log_in("admin")
+    for name in Name.all { _ = add_unit(editor, name.name) }
+
+    // Each unit's tags, earliest first, with one more for each change.
+    var expected = Model {}, given = Name.all.map(name => List.filled(1, tag_of(name.name)))
+    for (change, age) in edits {
+      edit tags = given[Int(change.unit())]
+      sent = max(tags.size - 1 - age, 0)
+      reply = send_edit(if_match(editor, tags[sent]), change)
+      expect reply.status() == if sent == tags.size - 1 { expected.apply(change) } else { 412 }
+
+      is_unmoved = change is :move(_, day, new_day) and day == new_day
+      now = tag_of(change.unit().name)
+      if reply.status() == 200 { expect reply.header("etag") == now }
+      if reply.status() < 300 and not is_unmoved {
+        expect not tags.has(now)
+        tags.push(now)
+      }
+
+      for name in Name.all {
+        listed = anonymous().get("/units/{name}/definitions")
+        expect listed.json_at("definitions") == expected.listing(name)
+        expect listed.header("etag") == given[Int(name)].last()
+      }
+    }
+  })
+}
+
+test "of the edits that race with one tag, just one is made" {
+  with_server(() => {
+    (admin, ann) = (log_in("admin"), add_editor_named("ann"))
+    add_misdated_measures(admin)
+    tag = tag_of("pint")
+    (first, second) = (if_match(admin, tag), if_match(ann, tag))
+    rival = each("PUT", "PATCH", "DELETE")
+    replies = simulate(only: [], () => tasks.map_index(2, i => {
+      if i == 0 {
+        return define(first, "pint", "1825-05-01", "0.5683", "litre")
+      }
+
+      match rival {
+        "PUT" => define(second, "pint", "1825-05-01", "0.57", "litre")
+        "PATCH" => move(second, "pint", "1825-05-01", "1950-01-01")
+        else => second.delete("/units/pint/definitions/1825-05-01")
+      }
+    }))
+
+    winner = if is_stale(replies[0]) { 1 } else { 0 }
+    expect replies[winner].status() < 300 and is_stale(replies[1 - winner])
+    expect size_on("1900-01-01", "pint", "litre")
+      == if winner == 0 { "5683/10000" } else if rival == "PUT" { "57/100" } else { "11/20" }
+  })
+}
+
+test "whatever fails, a tag that was given still means the same definitions" {
+  with_server(() => {
+    editor = log_in("admin")
+    add_misdated_measures(editor)
+    before = anonymous().get("/units/pint/definitions")
+    tagged = if_match(editor, before.header("etag"))
+    replies = simulate(() => tasks.map_index(2, i => {
+      if i == 0 { return define(tagged, "pint", "1825-05-01", "0.57", "litre") }
+      anonymous().get("/units/pint/definitions")
+    }))
+
+    // If the edit was lost, this one takes its place, and mustn't get a tag that it gave out.
+    power_loss()
+    start([])
+    is_kept = definitions_of("pint") != before.body
+    retry = define(tagged, "pint", "1825-05-01", "0.58", "litre")
+    expect retry.status() == if is_kept { 412 } else { 200 }
+
+    now = anonymous().get("/units/pint/definitions")
+    for seen in replies.filter(reply => reply.end is :status(200)) + [before] {
+      expect (seen.header("etag") == now.header("etag")) == (seen.body == now.body)
+    }
+  })
+}
+
 fn line_entry(line: Line) -> Text {
   amounts = line.shares.map(share => "{share.halves}/2 {share.id()}")
   entry("1700-01-0{line.first_day()}/1700-01-0{line.last_day()}", amounts.join(", "))

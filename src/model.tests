@@ -10,6 +10,13 @@ pub type StartDay = Int where 2 <= it <= 4
 pub data Entry { unit: Name, start: StartDay, numerator: Term, denominator: Term, of: Name }
 pub type Edit = define(Entry) | withdraw(Name, StartDay) | move(Name, StartDay, StartDay)
 
+pub fn Edit.unit(self) -> Name {
+  match self {
+    :define(entry) => entry.unit
+    :withdraw(name, _) | :move(name, _, _) => name
+  }
+}
+
 pub data Model { entries: List<Entry> = [] }
 
 // Makes the edit unless it's refused, and returns the status that the service should give.
