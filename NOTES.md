@@ -21,6 +21,8 @@ None.
     altered.
 11. I never see a move half done, even after a crash.
 12. A newly added admin can always remove an earlier one, and is never removed by one.
+13. An edit that I send with a tag never goes through if that unit's definitions changed after the tag
+    was given, even when editors race.
 
 ## Other rules
 - Dates are Gregorian, also before a region adopted that calendar, and run from the year 0000 to 9999.
@@ -30,7 +32,13 @@ None.
   Two units convert if their chains meet, and a unit always converts to itself.
 - A factor is positive. A quantity may be zero or negative.
 - A unit's id never changes, and a unit can't be deleted. Any editor may edit any unit.
-- If two editors write a definition with the same start, the later write wins.
+- If two editors write a definition with the same start and no `If-Match`, the later write wins.
+- Every accepted PUT of a definition ends the unit's tag, even if it writes what was there. A move to
+  the same start doesn't, and nor does a new name or region.
+- `If-Match` may list several tags. One that's weak (`W/`), has no quotes or is another unit's doesn't
+  match, and an empty header gets 412. The other `If-` headers are ignored.
+- A tag counts its unit's edits. So after the data is replaced, as from a backup, a tag may be given
+  again for other definitions.
 - Withdrawing a definition gives its days to its predecessor, and is refused if that makes a loop.
 - To correct a start date, move the definition, with `PATCH /units/:id/definitions/:start`. It may go
   any distance, and past the unit's other definitions, but never onto one's start (`taken`). A unit that

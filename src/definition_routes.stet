@@ -8,6 +8,7 @@ import ./editing { Refusal }
 import ./history { Definition, Factor, History, max_definitions }
 import ./ratio
 import ./state { database, State }
+import ./tags { Condition }
 import ./units { UnitId, Units }
 
 pub fn add_routes(edit router: http.Router<Text>) {
@@ -23,7 +24,7 @@ DefinitionView is Json { writes_null = true }
 
 data HistoryView is Json { definitions: List<DefinitionView> }
 
-fn history_view(state: State, id: Str) -> HistoryView {
+fn history_response(state: State, id: Str) -> Response {
   history = error.found(state.units.get(id)).history
   definitions = history.definitions.map(definition => DefinitionView {
     start: definition.start,
@@ -32,10 +33,16 @@ fn history_view(state: State, id: Str) -> HistoryView {
     unit: definition.unit,
   })
 
-  HistoryView { definitions }
+  http.json_of(200, HistoryView { definitions }).header("etag", tags.current(id, history))
 }
 
-fn list(_: Anyone, id: Str) -> HistoryView { history_view(database.state(), id) }
+fn list(_: Anyone, id: Str) -> Response { history_response(database.state(), id) }
+
+// `Request.check_preconditions` would also refuse an edit for the other If- headers.
+fn condition_of(request: Request) -> Condition {
+  if_match = request.header_bytes("if-match") else return :always
+  tags.parse_condition(if_match.utf8_lossy())
+}
 
 data NewDefinition is Json { factor: Text, unit: UnitId }
 
@@ -46,18 +53,27 @@ fn define(
   start: Date,
   new: NewDefinition,
 ) -> Response {
-  // The edit is to the unit and the day that were asked for.
-  claim before save_definition(_, unit, day, written) {
-    unit == id and day == start and written == new
+  // The edit is to the unit and the day that were asked for, and on the editor's condition.
+  claim before save_definition(_, unit, day, written, given) {
+    unit == id and day == start and written == new and given == condition_of(request)
   }
 
+  condition = condition_of(request)
   database.write(request, editor, (state, _) => {
-    save_definition(edit state.units, id, start, new)
-    http.json_of(200, history_view(state, id))
+    save_definition(edit state.units, id, start, new, condition)
+    history_response(state, id)
   })
 }
 
-fn save_definition(edit units: Units, id: Str, start: Date, new: NewDefinition) {
+fn save_definition(
+  edit units: Units,
+  id: Str,
+  start: Date,
+  new: NewDefinition,
+  condition: Condition,
+) {
+  claim before editing.define(_, _, _, given) { given == condition }
+
   // What's saved is what the editor wrote.
   claim if succeeds {
     editing.only_edits(old units, units, id, start)
@@ -77,7 +93,7 @@ fn save_definition(edit units: Units, id: Str, start: Date, new: NewDefinition) 
   )
 
   definition = Definition { start, factor, unit: new.unit }
-  editing.define(edit units, id, definition) catch refusal { fail to_error(refusal) }
+  editing.define(edit units, id, definition, condition) catch refusal { fail to_error(refusal) }
 }
 
 fn parse_factor(text: Str) -> Factor? { Factor.of(try ratio.parse(text)) }
@@ -116,21 +132,31 @@ fn save_move(
   start: Date,
   new_start: Date,
 ) -> Response {
-  claim before editing.move(_, unit, day, new_day) {
-    unit == id and day == start and new_day == new_start
+  claim before editing.move(_, unit, day, new_day, given) {
+    unit == id and day == start and new_day == new_start and given == condition_of(request)
   }
 
+  condition = condition_of(request)
   database.write(request, editor, (state, _) => {
-    editing.move(edit state.units, id, start, new_start) catch refusal { fail to_error(refusal) }
-    http.json_of(200, history_view(state, id))
+    editing.move(edit state.units, id, start, new_start, condition) catch refusal {
+      fail to_error(refusal)
+    }
+
+    history_response(state, id)
   })
 }
 
 fn withdraw(editor: SignedIn<Text>, request: Request, id: Str, start: Date) -> Response {
-  claim before editing.withdraw(_, unit, day) { unit == id and day == start }
+  claim before editing.withdraw(_, unit, day, given) {
+    unit == id and day == start and given == condition_of(request)
+  }
 
+  condition = condition_of(request)
   database.write(request, editor, (state, _) => {
-    editing.withdraw(edit state.units, id, start) catch refusal { fail to_error(refusal) }
+    editing.withdraw(edit state.units, id, start, condition) catch refusal {
+      fail to_error(refusal)
+    }
+
     http.empty(204)
   })
 }
@@ -138,6 +164,11 @@ fn withdraw(editor: SignedIn<Text>, request: Request, id: Str, start: Date) -> R
 fn to_error(refusal: Refusal) -> error.Error {
   match refusal {
     :no_such_unit => error.not_found("No unit has that id.")
+    :changed => error.new(
+      412,
+      "If-Match doesn't have the current ETag of the unit's definitions. Read them again.",
+      code: "precondition_failed",
+    )
     :no_such_definition => error.not_found("No definition starts on that day.")
     :unknown_reference =>
       error.with_field(error.new(422, "No unit has that id.", code: "unknown_unit"), "unit")

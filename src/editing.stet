@@ -3,10 +3,12 @@
 import time { Date }
 import ./history { Definition, History, max_definitions }
 import ./loops { has_no_loops }
+import ./tags { Condition }
 import ./units { Unit, Units, has_sound_definitions }
 
 pub type Refusal =
   | no_such_unit
+  | changed
   | no_such_definition
   | unknown_reference
   | too_many_definitions
@@ -41,13 +43,15 @@ spec fn is_full(history: History, start: Date) -> Bool {
 }
 
 // Adds a definition to the unit `id`, or corrects the one that has the same start.
-pub fn define(edit units: Units, id: Str, definition: Definition) {
+pub fn define(edit units: Units, id: Str, definition: Definition, condition: Condition = :always) {
   proved require definition.factor.is_lowest()
   claim if has_sound_definitions(old units) { has_sound_definitions(units) }
   claim if succeeds and has_no_loops(old units) { has_no_loops(units) }
   claim if fails Refusal.loops_on(day) { loops.first_loops_on(old units, units, id, day) }
   claim if (old units).row(id) is some(was) {
-    if (old units).row(definition.unit) is none {
+    if not condition.holds(id, was.history) {
+      fails Refusal.changed and identical(units, old units)
+    } else if (old units).row(definition.unit) is none {
       fails Refusal.unknown_reference
     } else if is_full(was.history, definition.start) {
       fails Refusal.too_many_definitions
@@ -61,7 +65,7 @@ pub fn define(edit units: Units, id: Str, definition: Definition) {
     fails Refusal.no_such_unit
   }
 
-  unit = units.get(id) else fail Refusal.no_such_unit
+  unit = unit_to_edit(units, id, condition)
   if not units.has(definition.unit) { fail Refusal.unknown_reference }
   revised = unit.history.with_definition(definition)
   if revised.definitions.size > max_definitions { fail Refusal.too_many_definitions }
@@ -69,12 +73,14 @@ pub fn define(edit units: Units, id: Str, definition: Definition) {
 }
 
 // Removes a definition. That can make a loop too, since its predecessor then covers more days.
-pub fn withdraw(edit units: Units, id: Str, start: Date) {
+pub fn withdraw(edit units: Units, id: Str, start: Date, condition: Condition = :always) {
   claim if has_sound_definitions(old units) { has_sound_definitions(units) }
   claim if succeeds and has_no_loops(old units) { has_no_loops(units) }
   claim if fails Refusal.loops_on(day) { loops.first_loops_on(old units, units, id, day) }
   claim if (old units).row(id) is some(was) {
-    if not was.history.starts_on(start) {
+    if not condition.holds(id, was.history) {
+      fails Refusal.changed and identical(units, old units)
+    } else if not was.history.starts_on(start) {
       fails Refusal.no_such_definition
     } else {
       (succeeds or fails Refusal.loops_on(_))
@@ -86,7 +92,7 @@ pub fn withdraw(edit units: Units, id: Str, start: Date) {
     fails Refusal.no_such_unit
   }
 
-  unit = units.get(id) else fail Refusal.no_such_unit
+  unit = unit_to_edit(units, id, condition)
   if not unit.history.has_start(start) { fail Refusal.no_such_definition }
   revised = unit.history.without_definition(start)
   put_without_loops(edit units, id, Unit { ..unit, history: revised })
@@ -95,12 +101,20 @@ pub fn withdraw(edit units: Units, id: Str, start: Date) {
 // Gives a definition another start. That can make a loop on the days that it gains, or on those
 // that it leaves to another. Only the finished move is searched, since half of one may loop when
 // the whole doesn't.
-pub fn move(edit units: Units, id: Str, start: Date, new_start: Date) {
+pub fn move(
+  edit units: Units,
+  id: Str,
+  start: Date,
+  new_start: Date,
+  condition: Condition = :always,
+) {
   claim if has_sound_definitions(old units) { has_sound_definitions(units) }
   claim if succeeds and has_no_loops(old units) { has_no_loops(units) }
   claim if fails Refusal.loops_on(day) { loops.first_loops_on(old units, units, id, day) }
   claim if (old units).row(id) is some(was) {
-    if not was.history.starts_on(start) {
+    if not condition.holds(id, was.history) {
+      fails Refusal.changed and identical(units, old units)
+    } else if not was.history.starts_on(start) {
       fails Refusal.no_such_definition
     } else if new_start == start {
       succeeds and identical(units, old units)
@@ -113,12 +127,18 @@ pub fn move(edit units: Units, id: Str, start: Date, new_start: Date) {
     fails Refusal.no_such_unit
   }
 
-  unit = units.get(id) else fail Refusal.no_such_unit
+  unit = unit_to_edit(units, id, condition)
   if not unit.history.has_start(start) { fail Refusal.no_such_definition }
   if new_start == start { return }
   if unit.history.has_start(new_start) { fail Refusal.start_taken }
   revised = unit.history.with_start_moved(start, new_start)
   put_without_loops(edit units, id, Unit { ..unit, history: revised })
+}
+
+fn unit_to_edit(units: Units, id: Str, condition: Condition) -> Unit {
+  unit = units.get(id) else fail Refusal.no_such_unit
+  if not condition.holds(id, unit.history) { fail Refusal.changed }
+  unit
 }
 
 // There was no loop before, so any loop afterward goes through this unit.

@@ -1054,6 +1054,73 @@ test "a tag outlasts a restart and other units' edits, but never comes back once
   })
 }
 
+test "If-Match needs the current tag, alone or in a list, or a star" {
+  with_server(() => {
+    editor = log_in("admin")
+    add_misdated_measures(editor)
+    expect define(editor, "bushel", "1700-01-01", "63", "pint").status() == 200
+
+    // The bushel has had as many edits as the pint.
+    tag = tag_of("pint")
+    for sent in [" ", ",", "W/{tag}", tag.replace(`"`, ""), `"a,*,b"`, `"*"`, tag_of("bushel")] {
+      expect is_stale(define(if_match(editor, sent), "pint", "1600-01-01", "1", "litre"))
+    }
+
+    for (before, after) in [("", ""), (`"a,b" , `, `,"c"`), (`"other", `.repeat(1000), "")] {
+      tagged = if_match(editor, "{before}{tag_of("pint")}{after}")
+      expect define(tagged, "pint", "1600-01-01", "1", "litre").status() == 200
+    }
+
+    expect define(if_match(editor, "*"), "pint", "1500-01-01", "1", "litre").status() == 200
+    expect if_match(editor, "*").delete("/units/pint/definitions/1501-01-01").status() == 404
+
+    // No other header is a condition.
+    other = editor.with_header("if-none-match", "*").with_header("if-unmodified-since", "never")
+    expect define(other, "pint", "1600-01-01", "2", "litre").status() == 200
+  })
+}
+
+test "a stale tag is refused after a 400, a 401 or an unknown id, and before anything else" {
+  with_server(() => {
+    editor = log_in("admin")
+    add_misdated_measures(editor)
+    (late, stranger) = (if_match(editor, `"old"`), if_match(anonymous(), `"old"`))
+    expect define(stranger, "pint", "1600-01-01", "1", "litre").status() == 401
+    expect bad_field(define(late, "pint", "1600-01-01", "two", "litre")) == "factor"
+    expect bad_field(move(late, "pint", "1600-01-01", "1601")) == "start"
+    expect define(late, "gill", "1600-01-01", "1", "litre").status() == 404
+    expect move(late, "gill", "1600-01-01", "1601-01-01").status() == 404
+    expect late.delete("/units/gill/definitions/1600-01-01").status() == 404
+
+    for unit in ["gill", "bushel"] {
+      expect is_stale(define(late, "pint", "1600-01-01", "1", unit))
+    }
+
+    for (start_day, new_start) in [
+      ("1601-01-01", "1602-01-01"),
+      ("1600-01-01", "1825-05-01"),
+      ("1600-01-01", "1600-01-01"),
+    ] {
+      expect is_stale(move(late, "pint", start_day, new_start))
+    }
+
+    expect is_stale(late.delete("/units/pint/definitions/1601-01-01"))
+  })
+}
+
+test "a tagged edit that's repeated with its idempotency key gets its first reply and tag" {
+  with_server(() => {
+    editor = log_in("admin")
+    add_misdated_measures(editor)
+    keyed = if_match(editor, tag_of("pint")).with_header("idempotency-key", "one correction")
+    first = define(keyed, "pint", "1825-05-01", "0.5683", "litre")
+    later = define(editor, "pint", "1825-05-01", "0.57", "litre")
+    again = define(keyed, "pint", "1825-05-01", "0.5683", "litre")
+    expect again.body == first.body and again.header("etag") == first.header("etag")
+    expect definitions_of("pint") == later.body
+  })
+}
+
 fn send_edit(editor: TestClient, change: Edit) -> Reply {
   match change {
     :define(entry) => {
