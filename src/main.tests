@@ -1121,6 +1121,44 @@ test "a tagged edit that's repeated with its idempotency key gets its first repl
   })
 }
 
+test "a total says that its unit changed, even if the change was far down the chain" {
+  with_server(() => {
+    add_misdated_measures(log_in("admin"))
+    entries = [entry("1700", "100 pint"), entry("1900", "100 pint")]
+    for (to, sum, is_changed) in [
+      ("pint", "200 (200.00)", true),
+      ("bushel", "25/8 (3.13)", true),
+      ("litre", "559/5 (111.80)", false),
+    ] {
+      reply = convert_record(to, entries)
+      expect total_of(reply) == "{sum} to {sum} without []"
+      expect reply.json_at("total.unit_changed") == "{is_changed}"
+    }
+  })
+}
+
+test "whether a total's unit changed goes by just the days that it counts" {
+  with_server(() => {
+    add_misdated_measures(log_in("admin"))
+    early = entry("1700", "100 pint")
+    cases: List<(List<Text>, Bool, Str)> = [
+      ([early, entry("1800/1825-04-30", "100 pint")], false, "[]"),
+      ([early, entry("1800/1825-05-01", "100 pint")], true, "[]"),
+      ([entry("1599/1600", "1 pint")], true, "[]"),
+      ([early, entry("1900", "1 bushell")], false, "[2]"),
+      ([entry("1700/1900", "1 bushell")], false, "[1]"),
+      ([entry("1900", "1 pint"), early], true, "[]"),
+      ([entry("1825-05-01/9999", "1 pint")], false, "[]"),
+      ([entry("1825-04-30/9999", "1 pint")], true, "[]"),
+    ]
+    for (entries, is_changed, left_out) in cases {
+      reply = convert_record("pint", entries)
+      expect reply.json_at("total.unit_changed") == "{is_changed}"
+      expect reply.json_at("total.left_out") == left_out
+    }
+  })
+}
+
 fn send_edit(editor: TestClient, change: Edit) -> Reply {
   match change {
     :define(entry) => {
