@@ -166,7 +166,7 @@ fn Model.answer(self, shares: [Share], to: Name, day: Int) -> Answer {
 
 // The body that the service should reply with, for one place.
 pub fn Model.record(self, lines: [Line], to: Name) -> Text {
-  var entries = List<Text>(), left_out = List<Text>()
+  var entries = List<Text>(), left_out = List<Text>(), chains = List<List<Entry>>()
   var low = Fraction { above: 0, below: 1 }, high = Fraction { above: 0, below: 1 }
   for at, line in lines {
     var readings = List<Text>(), sums = List<Fraction?>(), start = line.first_day()
@@ -184,12 +184,13 @@ pub fn Model.record(self, lines: [Line], to: Name) -> Text {
     known = sums.filter_map(sum => sum).sorted_by(sum => sum.value())
     if known.size == sums.size {
       (low, high) = (low.plus(known[0]), high.plus(known[known.size - 1]))
+      for day in line.first_day()..=line.last_day() { chains.push_unique(@chain(to, day)) }
     } else {
       left_out.push("{at + 1}")
     }
   }
 
   bounds = "\"low\":\{{low.fields()}},\"high\":\{{high.fields()}}"
-  total = "\{{bounds},\"left_out\":[{left_out.join(",")}]}"
+  total = "\{{bounds},\"left_out\":[{left_out.join(",")}],\"unit_changed\":{chains.size > 1}}"
   "\{\"unit\":\"{to}\",\"entries\":[{entries.join(",")}],\"total\":{total}}"
 }
