@@ -23,6 +23,8 @@ None.
 12. A newly added admin can always remove an earlier one, and is never removed by one.
 13. An edit that I send with a tag never goes through if that unit's definitions changed after the tag
     was given, even when editors race.
+14. When a total's `unit_changed` is false, `to` had the same chain of definitions on every day that the
+    total counts.
 
 ## Other rules
 - Dates are Gregorian, also before a region adopted that calendar, and run from the year 0000 to 9999.

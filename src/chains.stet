@@ -142,6 +142,25 @@ pub fn next_relink(units: Units, from: Text, to: Text, day: Date) -> Date? {
   loops.earlier(loops.next_relink(units, from, day), loops.next_relink(units, to, day))
 }
 
+// The first day after `day` on which the chain from `id` has another list of definitions. It never
+// gets the old list back, since a definition that has been superseded stays so.
+pub fn next_redefinition(units: Units, id: Text, day: Date) -> Date? {
+  chain = chain_from(units, id, day)
+
+  // The chain grows when the unit at its end gets a first definition.
+  var next = next_start(units, chain.end, day)
+  for step in chain.steps {
+    next = loops.earlier(next, next_start(units, step.unit, day))
+  }
+
+  next
+}
+
+fn next_start(units: Units, id: Text, day: Date) -> Date? {
+  found = units.read<Date?>(id, unit => unit.history.next_start(day))
+  found else panic("a chain only has stored units")
+}
+
 // Whether `factor` is the product of the first unit's steps, divided by that of the second's.
 pub spec fn Connection.has_factor(self, factor: Ratio) -> Bool {
   factor.is_fraction(numerators(@from) * denominators(@to), denominators(@from) * numerators(@to))

@@ -613,7 +613,7 @@ test "anyone converts a record, and is told the definitions that were used" {
         + `{"id":"pint","start":"1600-01-01","factor":"11/20","unit":"litre"},`
         + `{"id":"quarter","start":"1600-01-01","factor":"8","unit":"bushel"}]}]}],`
         + `"total":{"low":{"quantity":"924","decimal":"924.00"},`
-        + `"high":{"quantity":"924","decimal":"924.00"},"left_out":[]}}`
+        + `"high":{"quantity":"924","decimal":"924.00"},"left_out":[],"unit_changed":false}}`
   })
 }
 

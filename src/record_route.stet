@@ -122,7 +122,7 @@ data ReadingView {
 }
 
 data EntryView { readings: List<ReadingView> }
-data TotalView { low: NumberView, high: NumberView, left_out: List<Int> }
+data TotalView { low: NumberView, high: NumberView, left_out: List<Int>, unit_changed: Bool }
 data RecordView is Json { unit: Text, entries: List<EntryView>, total: TotalView }
 
 fn record_view(record: Record, converted: Converted) -> RecordView {
@@ -137,6 +137,7 @@ fn record_view(record: Record, converted: Converted) -> RecordView {
     low: number_view(converted.total.bounds.low, record.places),
     high: number_view(converted.total.bounds.high, record.places),
     left_out: converted.total.left_out,
+    unit_changed: converted.total.unit_changed,
   }
 
   RecordView { unit: record.to, entries, total }

@@ -1,5 +1,6 @@
 // Converts a whole record: each entry on all of its days, and the bounds of their total.
 import time { Date }
+import ./chains
 import ./conversion { Quantity }
 import ./ratio { Ratio }
 import ./readings { Amount, Reading }
@@ -15,7 +16,8 @@ pub data Entry { span: Span, amounts: List<Amount> }
 pub data Bounds { low: Ratio, high: Ratio }
 
 // `left_out` has the positions, counting from 1, of the entries that have a refusal.
-pub data Total { bounds: Bounds, left_out: List<Int> }
+// `unit_changed` is whether the total's unit has more than one chain on the days of the others.
+pub data Total { bounds: Bounds, left_out: List<Int>, unit_changed: Bool }
 
 // `entries` has each entry's readings.
 pub data Converted { entries: List<List<Reading>>, total: Total }
@@ -61,8 +63,9 @@ pub fn convert(units: Units, entries: [Entry], to: Text, limit: Size = max_items
   if not units.has(to) { fail RecordRefusal.unknown_unit }
   var converted = List<List<Reading>>(), room = limit
   for entry in entries { converted.push(read_entry(units, entry, to, edit room)) }
-  total = add_up(converted)
-  Converted { entries: converted, total }
+  (bounds, left_out) = add_up(converted)
+  unit_changed = changes_during(units, to, counted_spans(entries, left_out))
+  Converted { entries: converted, total: Total { bounds, left_out, unit_changed } }
 }
 
 // `room` is how many more items the record may have. One entry can have far more than fit, so this
@@ -102,7 +105,8 @@ fn check_terms(number: Ratio) {
   if Quantity.of(number) is none { fail RecordRefusal.term_too_long }
 }
 
-fn add_up(entries: [List<Reading>]) -> Total {
+// Also returns the positions of the entries that are left out.
+fn add_up(entries: [List<Reading>]) -> (Bounds, List<Int>) {
   var low = ratio.zero(), high = ratio.zero(), left_out = List<Int>()
   for at, entry in entries {
     if bounds_of(entry) is some(bounds) {
@@ -114,7 +118,7 @@ fn add_up(entries: [List<Reading>]) -> Total {
     }
   }
 
-  Total { bounds: Bounds { low, high }, left_out }
+  (Bounds { low, high }, left_out)
 }
 
 // Returns none if any of the readings is a refusal.
@@ -135,4 +139,21 @@ fn quantity_of(reading: Reading) -> read Ratio? {
     :converted(sum) => sum.quantity
     :refused(_) => none
   }
+}
+
+fn counted_spans(entries: [Entry], left_out: [Int]) -> List<Span> {
+  var counted = List<Span>()
+  for at, entry in entries {
+    if not left_out.has(at + 1) { counted.push(entry.span) }
+  }
+
+  counted
+}
+
+// Whether the chain from `id` differs between any two of the spans' days. It's followed just once,
+// on the earliest.
+fn changes_during(units: Units, id: Text, counted: [Span]) -> Bool {
+  earliest = counted.min_by(span => span.start) else return false
+  change = chains.next_redefinition(units, id, earliest.start) else return false
+  counted.any(span => span.ends_after(change))
 }

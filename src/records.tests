@@ -1,5 +1,6 @@
 import ./editing
 import ./samples { date, definition, number, undefined_units }
+import ./units { Unit }
 
 // The pint grows in 1825 and shrinks in 1850.
 fn measures() -> Units {
@@ -18,7 +19,7 @@ fn entry(days: Str, quantity: Str, unit: Str) -> Entry {
 }
 
 fn total(low: Str, high: Str, left_out: List<Int>) -> Total {
-  Total { bounds: Bounds { low: number(low), high: number(high) }, left_out }
+  Total { bounds: Bounds { low: number(low), high: number(high) }, left_out, unit_changed: false }
 }
 
 test "an entry's readings follow one another, from its first day to its last" {
@@ -41,6 +42,19 @@ test "an entry that's refused on any day is left out of the total" {
   expect convert(measures(), [partly, entry("1700", "3", "pint"), wholly], "litre").total
     == total("3/2", "3/2", [1, 3])
   expect convert(measures(), [partly, wholly], "litre").total == total("0", "0", [1, 2])
+}
+
+test "the total's unit has changed even if a new definition kept its size" {
+  var units = measures()
+  entries = [entry("1800", "1", "pint"), entry("1700", "1", "pint")]
+  expect not convert(units, entries, "peck").total.unit_changed
+
+  // That may be its own definition, or a first one for the unit where its chain ended.
+  units.insert("gill", Unit { name: "Gill", region: "Kent" })
+  (id, factor, unit) =
+    each(("peck", "16", "pint"), ("pint", "1/2", "litre"), ("litre", "7", "gill"))
+  editing.define(edit units, id, definition("1800-12-31", factor, unit))
+  expect convert(units, entries, "peck").total.unit_changed
 }
 
 test "a record can't be converted to a unit that isn't stored" {

@@ -8,6 +8,9 @@ pub data Span { start: Date, until: Date? } where if until is some(end) { start 
 
 pub spec fn Span.has(self, day: Date) -> Bool { is_within(day, @start, @until) }
 
+// Whether it has `day` or any later one.
+pub fn Span.ends_after(self, day: Date) -> Bool { day < (@until else return true) }
+
 // Reads a day, a month or a year, or two of those joined by a slash, as in "1712-09-29/1713".
 // Returns none for a span with no days.
 pub fn parse(text: Str) -> Span? {

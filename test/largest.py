@@ -66,6 +66,11 @@ def check_record(factors):
         assert reading["quantity"] == str(quantity * math.prod(used))
         assert len(reading["definitions"]) == STEPS
 
+    # The bottom unit's chain has 20,000 changes in these years, and the top one's has none.
+    for unit, is_changed in [("u0", True), (f"u{STEPS}", False)]:
+        reply = timed("all years", lambda: Client().record(unit, [("0000/9999", [(1, unit)])] * 1000))
+        assert reply["total"]["unit_changed"] is is_changed
+
     # Two such quantities have unlike denominators of about 4,000 digits each.
     entries = [(str(start_of(0, number)), [(1, "u0")]) for number in [8, 9]]
     assert Client().record(f"u{STEPS}", entries, 422)["error"] == "too_large"

@@ -68,7 +68,7 @@ def rounded(number, places):
     return f"{'-' if number < 0 and digits else ''}{digits // 10**places}.{digits % 10**places:0{places}}"
 
 
-def check_reply(reply, target, entries, places=2):
+def check_reply(reply, target, entries, places=2, unit_changed=False):
     low = high = 0
     for (_, amounts), entry in zip(entries, reply["entries"], strict=True):
         sums = [by_hand(amounts, target, reading["definitions"]) for reading in entry["readings"]]
@@ -76,7 +76,7 @@ def check_reply(reply, target, entries, places=2):
         assert shown == [(str(each), rounded(each, places)) for each in sums]
         low, high = low + min(sums), high + max(sums)
     bounds = [{"quantity": str(each), "decimal": rounded(each, places)} for each in [low, high]]
-    assert reply["total"] == {"low": bounds[0], "high": bounds[1], "left_out": []}
+    assert reply["total"] == {"low": bounds[0], "high": bounds[1], "left_out": [], "unit_changed": unit_changed}
 
 
 def least_seconds(work):
@@ -95,7 +95,7 @@ def check_ordinary_record():
         (str(1700 + i % 100), [(random.randrange(-9, 99), f"{chain}4") for chain in "xyz"]) for i in range(1000)
     ]
     reply = timed("1,000 entries", lambda: client.record("w4", entries))
-    check_reply(reply, "w4", entries)
+    check_reply(reply, "w4", entries, unit_changed=True)
     for (_, amounts), entry in zip(entries[:100], reply["entries"]):
         for reading in entry["readings"]:
             parts = [client.convert(quantity, unit, "w4", reading["start"]) for quantity, unit in amounts]
