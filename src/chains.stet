@@ -4,7 +4,7 @@ part proofs/chains
 import json { Json }
 import time { Date }
 import ./history { Definition, Factor, is_within }
-import ./loops { reached }
+import ./loops { Length, reached }
 import ./ratio { Positive, Ratio }
 import ./units { Units, has_sound_definitions }
 
@@ -142,21 +142,60 @@ pub fn next_relink(units: Units, from: Text, to: Text, day: Date) -> Date? {
   loops.earlier(loops.next_relink(units, from, day), loops.next_relink(units, to, day))
 }
 
+// The definition that the chain from `id` has after this many others, unless it ends sooner.
+spec fn definition_at(units: Units, id: Text, day: Date, steps: Int) -> Definition? {
+  unit = reached(units, id, day, steps) else return none
+  in_force(units, unit, day)
+}
+
+// Whether the chain from `id`, followed to its end, is the same list of definitions on both days.
+pub spec fn has_same_chain(units: Units, id: Text, day: Date, other: Date) -> Bool {
+  every length: Length {
+    definition_at(units, id, other, length.steps) == definition_at(units, id, day, length.steps)
+  }
+}
+
 // The first day after `day` on which the chain from `id` has another list of definitions. It never
 // gets the old list back, since a definition that has been superseded stays so.
 pub fn next_redefinition(units: Units, id: Text, day: Date) -> Date? {
+  claim every other: Date {
+    if day <= other {
+      is_within(other, day, result) == has_same_chain(units, id, day, other)
+    }
+  }
+
   chain = chain_from(units, id, day)
 
   // The chain grows when the unit at its end gets a first definition.
   var next = next_start(units, chain.end, day)
-  for step in chain.steps {
+  for at, step in chain.steps {
+    invariant every other: Date {
+      if day <= other {
+        is_within(other, day, next)
+          == keep_definitions(units, chain.steps[..at], chain.end, day, other)
+      }
+    }
+
     next = loops.earlier(next, next_start(units, step.unit, day))
+  }
+
+  prove every other: Date {
+    has_same_chain(units, id, day, other)
+      == keep_definitions(units, chain.steps, chain.end, day, other)
+  } by {
+    chain_lasts_with_its_definitions(units, id, day, other, chain)
   }
 
   next
 }
 
 fn next_start(units: Units, id: Text, day: Date) -> Date? {
+  claim every other: Date {
+    if day <= other {
+      is_within(other, day, result) == (in_force(units, id, other) == in_force(units, id, day))
+    }
+  }
+
   found = units.read<Date?>(id, unit => unit.history.next_start(day))
   found else panic("a chain only has stored units")
 }

@@ -51,10 +51,26 @@ spec fn is_always_right(units: Units, entry: Entry, to: Text, reading: Reading) 
   }
 }
 
+// Whether `day` belongs to an entry that isn't left out of the total.
+spec fn is_counted(entries: [Entry], left_out: [Int], day: Date) -> Bool {
+  any i in 0..entries.size { not left_out.has(i + 1) and entries[i].span.has(day) }
+}
+
 pub fn convert(units: Units, entries: [Entry], to: Text, limit: Size = max_items) -> Converted {
   claim if succeeds {
     result.entries.size == entries.size and every i in 0..entries.size {
       are_readings_of(units, entries[i], to, result.entries[i], entries[i].span.until)
+    }
+  }
+
+  // Rule 14 in NOTES.md, and that there's no false alarm.
+  claim if succeeds {
+    result.total.unit_changed == any day: Date {
+      any other: Date {
+        is_counted(entries, result.total.left_out, day)
+          and is_counted(entries, result.total.left_out, other)
+          and not chains.has_same_chain(units, to, day, other)
+      }
     }
   }
 
@@ -141,9 +157,19 @@ fn quantity_of(reading: Reading) -> read Ratio? {
   }
 }
 
+spec fn covers(counted: [Span], day: Date) -> Bool {
+  any span in counted { span.has(day) }
+}
+
 fn counted_spans(entries: [Entry], left_out: [Int]) -> List<Span> {
+  claim every day: Date { covers(result, day) == is_counted(entries, left_out, day) }
+
   var counted = List<Span>()
   for at, entry in entries {
+    invariant every day: Date {
+      covers(counted, day) == is_counted(entries[..at], left_out, day)
+    }
+
     if not left_out.has(at + 1) { counted.push(entry.span) }
   }
 
@@ -153,6 +179,14 @@ fn counted_spans(entries: [Entry], left_out: [Int]) -> List<Span> {
 // Whether the chain from `id` differs between any two of the spans' days. It's followed just once,
 // on the earliest.
 fn changes_during(units: Units, id: Text, counted: [Span]) -> Bool {
+  claim result == any day: Date {
+    any other: Date {
+      covers(counted, day)
+        and covers(counted, other)
+        and not chains.has_same_chain(units, id, day, other)
+    }
+  }
+
   earliest = counted.min_by(span => span.start) else return false
   change = chains.next_redefinition(units, id, earliest.start) else return false
   counted.any(span => span.ends_after(change))
