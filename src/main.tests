@@ -764,6 +764,21 @@ test "a refused record names the part that's wrong" {
   })
 }
 
+test "an amount's unit has at most 64 characters" {
+  with_server(() => {
+    add_tithe_measures(log_in("admin"))
+    for unit in ["x".repeat(64), "é".repeat(64)] {
+      expect readings_at(convert_record("litre", [entry("1700", "1 pint, 1 {unit}")]), 0)
+        == ["1700-01-01 1701-01-01: unknown_unit {unit}"]
+    }
+
+    for unit in ["x".repeat(65), "é".repeat(65), "x".repeat(1_000_000)] {
+      refusal = convert_record("litre", [entry("1700", "1 pint, 1 {unit}")])
+      expect bad_field(refusal) == "entries[0].amounts[1].unit" and refusal.body.size < 1000
+    }
+  })
+}
+
 test "an entry may be just within its limits" {
   with_server(() => {
     add_tithe_measures(log_in("admin"))
