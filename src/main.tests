@@ -779,6 +779,24 @@ test "an amount's unit has at most 64 characters" {
   })
 }
 
+type TextLength = Int where 65 <= it <= 20_000
+
+test "no long text in a record comes back in its reply" (letter: Char, length: TextLength) {
+  with_server(() => {
+    add_tithe_measures(log_in("admin"))
+
+    // The bushel is unrelated until 1696, so the second amount's error has a reading of its own.
+    record = `{"to":"litre","places":2,"entries":[{"date":"1600/1900","amounts":[`
+      + `{"quantity":"1","unit":"bushel"},{"quantity":"2","unit":"gill"}]}]}`
+    long = json.quote("{letter}".repeat(length))
+    for at, text in record.split('"').list() {
+      if at % 2 == 0 { continue }
+      reply = anonymous().post("/convert/record", record.replace("\"{text}\"", long))
+      expect reply.status() < 500 and reply.body.size < 2000
+    }
+  })
+}
+
 test "an entry may be just within its limits" {
   with_server(() => {
     add_tithe_measures(log_in("admin"))
