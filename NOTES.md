@@ -64,8 +64,8 @@ None.
   chains meet doesn't.
 - A record's quantity has terms of up to 40 digits once it's in lowest terms, as a factor does. An
   amount of 0 still needs its definitions, and lists them.
-- Any text that isn't a stored unit's id is an `unknown_unit` in a record, even if no id could be
-  spelled that way.
+- Any text of up to 64 characters that isn't a stored unit's id is an `unknown_unit` in a record, even
+  if no id could be spelled that way. Characters are code points, so a separate accent counts as one.
 - A record is `too_large` if a reading or a running total has a term of over 5,000 digits, or if it has
   over 100,000 readings and listed definitions together. The totals run in the order of the entries.
   The readings of an entry that's left out count too.

@@ -669,7 +669,7 @@ test "an entry that can't be converted says why and when, and the rest are still
     expect readings_at(reply, 2) == ["1700-01-01 1701-01-01: 44/5 (8.80) peck@1600 pint@1600"]
     expect total_of(reply) == "44/5 (8.80) to 44/5 (8.80) without [1,2]"
 
-    for unit in ["", "Winchester Bushel", "é".repeat(5000)] {
+    for unit in ["", "Winchester Bushel", "é".repeat(64)] {
       unknown = convert_record("litre", [entry("1700", "1 {unit}")])
       expect readings_at(unknown, 0) == ["1700-01-01 1701-01-01: unknown_unit {unit}"]
       expect total_of(unknown) == "0 (0.00) to 0 (0.00) without [1]"

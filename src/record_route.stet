@@ -26,7 +26,10 @@ type Places = Int where 0 <= it <= 20
 type Amounts = List<WrittenAmount> where 1 <= it.size <= 10, "must have 1 to 10 amounts"
 type Entries = List<WrittenEntry> where 1 <= it.size <= 1000, "must have 1 to 1,000 entries"
 
-data WrittenAmount { quantity: Text, unit: Text }
+// An unknown unit is repeated in each reading that it stops, so it may be no longer than an id.
+type WrittenUnit = Text where it.char_count() <= 64, "must have at most 64 characters"
+
+data WrittenAmount { quantity: Text, unit: WrittenUnit }
 data WrittenEntry { date: Text, amounts: Amounts }
 data Record is Json { to: Text, places: Places = 2, entries: Entries }
 
@@ -174,3 +177,4 @@ table error_code(reason: NoConnection) -> Str {
 }
 
 expect max_quantity_digits + chains.max_steps * history.max_factor_digits <= ratio.max_digits
+expect stop_error(each(:cpu, :memory)).client_code() == "over_cpu"

@@ -1,7 +1,7 @@
 #!/usr/bin/env python3
 """Sends the built server records at each of their limits, and records that race with edits.
 
-The limits on CPU time and memory can't be tried in a scene, where reaching one fails the test.
+The limit on CPU time can't be tried in a scene, where reaching it fails the test.
 """
 import json
 import math
@@ -112,10 +112,10 @@ def check_largest_request():
     entries = [("1650", [amount() for _ in range(10)]) for _ in range(950)]
     check_reply(timed("1 MB", lambda: Client().record("w4", entries, places=20)), "w4", entries, 20)
 
-    # The unit pads the body to 1 MiB, and then to a byte more.
-    empty = json.dumps({"to": "w4", "entries": [{"date": "1650", "amounts": [{"quantity": "1", "unit": ""}]}]})
+    # Spaces pad the body to 1 MiB, and then to a byte more.
+    body = json.dumps({"to": "w4", "entries": [{"date": "1650", "amounts": [{"quantity": "1", "unit": "x"}]}]})
     for size, status in [(1 << 20, 200), ((1 << 20) + 1, 413)]:
-        Client().record("w4", [("1650", [(1, "x" * (size - len(empty)))])], status)
+        Client().send("POST", "/convert/record", body.ljust(size), status)
 
 
 def check_largest_reply():
@@ -135,9 +135,20 @@ def check_costly_records():
         assert Client().convert(3, "pint", "litre", "1700-01-01") == "17/10" and not refusal.done()
     assert refusal.result()["error"] == "over_cpu"
 
-    # The reply would repeat this unknown unit in 400 readings, which takes too much memory.
-    entries = [("1600/1799", [(1, f"fickle{i}") for i in range(4)] + [(1, "x" * 1_000_000)])]
-    assert Client().record("litre", entries, 422)["error"] == "over_cpu"
+
+def check_unknown_units():
+    """Such an entry has 797 readings, and 397 of them repeat its last unit."""
+
+    def entry(unit):
+        return "1600/1799", [(1, f"fickle{i}") for i in range(4)] + [(1, unit)]
+
+    longest = "\N{GRINNING FACE}" * 64
+    reply = timed("longest unknown unit", lambda: Client().record("litre", [entry(longest)] * 125))
+    assert sum(reading["unit"] == longest for each in reply["entries"] for reading in each["readings"]) == 125 * 397
+
+    with ThreadPoolExecutor(24) as pool:
+        refusals = list(pool.map(lambda _: Client().record("litre", [entry("x" * 1_000_000)], 400), range(24)))
+    assert all(refusal["field"] == "entries[0].amounts[4].unit" for refusal in refusals)
 
 
 def check_races(editor):
@@ -176,6 +187,7 @@ def main():
         check_largest_request()
         check_largest_reply()
         check_costly_records()
+        check_unknown_units()
         timed("races", lambda: check_races(Client(token)))
     finally:
         server.kill()

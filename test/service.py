@@ -26,7 +26,10 @@ class Client:
             self.headers["authorization"] = f"Bearer {token}"
 
     def call(self, method, path, body=None, status=200):
-        self.connection.request(method, path, body and json.dumps(body), self.headers)
+        return self.send(method, path, body and json.dumps(body), status)
+
+    def send(self, method, path, body, status):
+        self.connection.request(method, path, body, self.headers)
         reply = self.connection.getresponse()
         text = reply.read().decode("utf-8-sig")
         assert reply.status == status, (method, path[:80], reply.status, text[:200])
