@@ -1038,6 +1038,34 @@ test "a unit that has 200 definitions can have one moved" {
   })
 }
 
+// Sends a PUT, a PATCH and a DELETE to one of the pint's starts.
+fn edit_pint_at(editor: TestClient, start_day: Str) -> List<Reply> {
+  [
+    define(editor, "pint", start_day, "0.56", "litre"),
+    move(editor, "pint", start_day, "1751-01-01"),
+    editor.delete("/units/pint/definitions/{start_day}"),
+  ]
+}
+
+test "an editor whose start isn't a day is shown how to write one" {
+  with_server(() => {
+    editor = log_in("admin")
+    add_misdated_measures(editor)
+    before = definitions_of("pint")
+    for start_day in ["1750", "1700-02-29", "01%2F05%2F1825"] {
+      for refusal in edit_pint_at(editor, start_day) {
+        expect bad_field(refusal) == "start" and refusal.text_at("message").contains("1826-01-01")
+      }
+
+      expect edit_pint_at(anonymous(), start_day).all(reply => reply.status() == 401)
+    }
+
+    missing = editor.delete("/units/pint/definitions/1750-01-01")
+    expect missing.status() == 404 and missing.text_at("error") == "not_found"
+    expect definitions_of("pint") == before
+  })
+}
+
 fn tag_of(id: Str) -> Text { anonymous().get("/units/{id}/definitions").header("etag") }
 
 fn if_match(editor: TestClient, tag: Str) -> TestClient { editor.with_header("if-match", tag) }
