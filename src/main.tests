@@ -1066,6 +1066,51 @@ test "an editor whose start isn't a day is shown how to write one" {
   })
 }
 
+type Century = Int where 0 <= it <= 99
+type MonthNumber = Int where 0 <= it <= 13
+type DayNumber = Int where 0 <= it <= 32
+
+test "a start is taken if it's a day, and otherwise named before anything else that's wrong" (
+  century: Century,
+  month: MonthNumber,
+  day: DayNumber,
+  letter: Char,
+) {
+  with_server(() => {
+    editor = log_in("admin")
+    for id in ["pint", "litre"] { _ = add_unit(editor, id) }
+    (yyyy, mm, dd) = ("{century.zero_pad(2)}00", month.zero_pad(2), day.zero_pad(2))
+    var mistyped: List<Text> = [
+      yyyy,
+      "{yyyy}-{mm}",
+      "{yyyy}{mm}{dd}",
+      "{dd}-{mm}-{yyyy}",
+      "{yyyy}/{mm}/{dd}",
+    ]
+
+    // The library refuses a control character anywhere in a path, before it looks for a route.
+    if not letter.is_unsafe_to_print() { mistyped.push("{yyyy}-{mm}-{dd}{letter}") }
+
+    february = if century % 4 == 0 { 29 } else { 28 }
+    if 1 <= day <= [0, 31, february, 31, 30, 31, 30, 31, 31, 30, 31, 30, 31, 0][month] {
+      expect edit_pint_at(editor, "{yyyy}-{mm}-{dd}").map(reply => reply.status())
+        == [200, 200, 404]
+    } else {
+      mistyped.push("{yyyy}-{mm}-{dd}")
+    }
+
+    for text in mistyped {
+      start_day = text.percent_encode()
+      expect edit_pint_at(editor, start_day).all(reply => bad_field(reply) == "start")
+      for method in ["PUT", "PATCH", "DELETE"] {
+        worse =
+          if_match(editor, `"old"`).call(method, "/units/gill/definitions/{start_day}", `{"a":1}`)
+        expect bad_field(worse) == "start"
+      }
+    }
+  })
+}
+
 fn tag_of(id: Str) -> Text { anonymous().get("/units/{id}/definitions").header("etag") }
 
 fn if_match(editor: TestClient, tag: Str) -> TestClient { editor.with_header("if-match", tag) }
