@@ -2,7 +2,7 @@
 import error
 import json { Json }
 import time { Date }
-import server/http { Anyone, Request, Response, SignedIn }
+import server/http { Anyone, Request, Response, SignedIn, WithSlashes }
 import server/verbs { Verbs }
 import ./editing { Refusal }
 import ./history { Definition, Factor, History, max_definitions }
@@ -13,9 +13,9 @@ import ./units { UnitId, Units }
 
 pub fn add_routes(edit router: http.Router<Text>) {
   router.read("GET /units/:id/definitions", list)
-  router.write("PUT /units/:id/definitions/:start", define)
-  router.write("PATCH /units/:id/definitions/:start", move)
-  router.write("DELETE /units/:id/definitions/:start", withdraw)
+  router.write("PUT /units/:id/definitions/:start*", define)
+  router.write("PATCH /units/:id/definitions/:start*", move)
+  router.write("DELETE /units/:id/definitions/:start*", withdraw)
 }
 
 // `until` is the first day that the definition doesn't cover.
@@ -44,23 +44,40 @@ fn condition_of(request: Request) -> Condition {
   tags.parse_condition(if_match.utf8_lossy())
 }
 
+// A route doesn't take its start as a Date, since a mistyped one would then get 404. It takes any
+// text, even with encoded slashes, and reads this before its body.
+fn parse_start(start: WithSlashes) -> Date {
+  claim if Date.parse(start.text) is some(day) { succeeds and result == day } else { fails }
+
+  error.check_field(
+    "start",
+    Date.parse(start.text),
+    "the path must end in a day, such as 1826-01-01",
+  )
+}
+
 data NewDefinition is Json { factor: Text, unit: UnitId }
 
 fn define(
   editor: SignedIn<Text>,
   request: Request,
   id: Str,
-  start: Date,
-  new: NewDefinition,
+  start: WithSlashes,
+  wanted: http.Later<NewDefinition>,
 ) -> Response {
   // The edit is to the unit and the day that were asked for, and on the editor's condition.
   claim before save_definition(_, unit, day, written, given) {
-    unit == id and day == start and written == new and given == condition_of(request)
+    unit == id
+      and day == parse_start(start)
+      and written == wanted.read()
+      and given == condition_of(request)
   }
 
+  start_day = parse_start(start)
+  new = wanted.read()
   condition = condition_of(request)
   database.write(request, editor, (state, _) => {
-    save_definition(edit state.units, id, start, new, condition)
+    save_definition(edit state.units, id, start_day, new, condition)
     history_response(state, id)
   })
 }
@@ -104,16 +121,18 @@ fn move(
   editor: SignedIn<Text>,
   request: Request,
   id: Str,
-  start: Date,
+  start: WithSlashes,
   body: http.Body,
   wanted: http.Later<NewStart>,
 ) -> Response {
   claim before save_move(_, _, unit, day, new_day) {
     unit == id
-      and day == start
+      and day == parse_start(start)
       and last http.Later<NewStart>.read returned sent
       and new_day == sent.start
   }
+
+  start_day = parse_start(start)
 
   // The library wouldn't name `start` if the body were empty, or had the day under another name.
   _ = error.check_field(
@@ -122,7 +141,7 @@ fn move(
     "must be a day, such as 1826-01-01",
   )
 
-  save_move(editor, request, id, start, wanted.read().start)
+  save_move(editor, request, id, start_day, wanted.read().start)
 }
 
 fn save_move(
@@ -146,14 +165,15 @@ fn save_move(
   })
 }
 
-fn withdraw(editor: SignedIn<Text>, request: Request, id: Str, start: Date) -> Response {
+fn withdraw(editor: SignedIn<Text>, request: Request, id: Str, start: WithSlashes) -> Response {
   claim before editing.withdraw(_, unit, day, given) {
-    unit == id and day == start and given == condition_of(request)
+    unit == id and day == parse_start(start) and given == condition_of(request)
   }
 
+  start_day = parse_start(start)
   condition = condition_of(request)
   database.write(request, editor, (state, _) => {
-    editing.withdraw(edit state.units, id, start, condition) catch refusal {
+    editing.withdraw(edit state.units, id, start_day, condition) catch refusal {
       fail to_error(refusal)
     }
 

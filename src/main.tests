@@ -327,7 +327,7 @@ test "a refused definition says why, and changes nothing" {
     expect define(anonymous(), "litre", "1700-01-01", "2", "pint").status() == 401
     expect anonymous().delete("/units/pint/definitions/1800-01-01").status() == 401
     expect define(editor, "peck", "1700-01-01", "2", "pint").status() == 404
-    expect define(editor, "litre", "1700-02-29", "2", "pint").status() == 404
+    expect bad_field(define(editor, "litre", "1700-02-29", "2", "pint")) == "start"
     expect define(editor, "litre", "1700-01-01", "2", "peck").text_at("error") == "unknown_unit"
     for factor in ["0", "-2", "1/0", "two", "1" + "0".repeat(40)] {
       expect define(editor, "litre", "1700-01-01", factor, "pint").text_at("field") == "factor"
@@ -981,6 +981,8 @@ test "a mistaken move says why, and changes nothing" {
       expect bad_field(editor.patch("/units/pint/definitions/1700-01-01", body)) == "start"
     }
 
+    expect bad_field(move(editor, "pint", "1700", "1702-01-01")) == "start"
+
     // A factor that's sent along isn't silently dropped.
     extra =
       editor.patch("/units/pint/definitions/1700-01-01", `{"start":"1701-01-01","factor":"2"}`)
@@ -989,7 +991,6 @@ test "a mistaken move says why, and changes nothing" {
     for (id, start_day, new_start) in [
       ("pint", "1701-01-01", "1702-01-01"),
       ("gallon", "1700-01-01", "1702-01-01"),
-      ("pint", "1700", "1702-01-01"),
       ("pint", "1701-01-01", "1701-01-01"),
       ("pint", "1701-01-01", "1826-01-01"),
     ] {
