@@ -166,10 +166,6 @@ fn counted_spans(entries: [Entry], left_out: [Int]) -> List<Span> {
 
   var counted = List<Span>()
   for at, entry in entries {
-    invariant every day: Date {
-      covers(counted, day) == is_counted(entries[..at], left_out, day)
-    }
-
     if not left_out.has(at + 1) { counted.push(entry.span) }
   }
 

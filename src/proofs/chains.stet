@@ -142,9 +142,6 @@ spec fn keep_definitions(units: Units, steps: [Step], end: Text, day: Date, othe
 proof fn same_chain_reaches_alike(units: Units, id: Text, day: Date, other: Date, steps: Int) {
   require has_same_chain(units, id, day, other)
   claim reached(units, id, other, steps) == reached(units, id, day, steps)
-
-  spec last = Length { steps: steps - 1 }
-  prove definition_at(units, id, other, last.steps) == definition_at(units, id, day, last.steps)
 }
 
 proof fn same_definition_at(
@@ -201,9 +198,6 @@ proof fn chain_lasts_with_its_definitions(
       }
     } by {
       same_chain_reaches_alike(units, id, day, other, i)
-      spec length = Length { steps: i }
-      prove definition_at(units, id, other, length.steps)
-        == definition_at(units, id, day, length.steps)
     }
   }
 }
