@@ -26,3 +26,9 @@ pub proof fn change_ends_tag(id: Text, read_then: History, now: History) {
   require read_then.revision < now.revision
   claim not Condition.if_tagged([current(id, read_then)]).holds(id, now)
 }
+
+// The claims on editing go by `holds`, so this says which edits it lets through.
+pub proof fn current_tag_is_enough(id: Text, history: History, sent: List<Text>) {
+  claim Condition.always.holds(id, history)
+  claim Condition.if_tagged(sent).holds(id, history) == sent.has(current(id, history))
+}
