@@ -42,7 +42,8 @@ None.
 - A tag counts its unit's edits. So after the data is replaced, as from a backup, a tag may be given
   again for other definitions.
 - A `:start` that isn't a day gets its 400 before anything wrong in the body, or an unknown `:id`. With
-  a bare slash in it, as in 1825/05/01, the path is no route's, and gets 404 `no_route`.
+  a bare slash in it, as in 1825/05/01, the path is no route's, and gets 404 `no_route`. With a control
+  character, it gets 400 `odd_path`, as any path does.
 - Withdrawing a definition gives its days to its predecessor, and is refused if that makes a loop.
 - To correct a start date, move the definition, with `PATCH /units/:id/definitions/:start`. It may go
   any distance, and past the unit's other definitions, but never onto one's start (`taken`). A unit that

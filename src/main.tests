@@ -1089,8 +1089,9 @@ test "a start is taken if it's a day, and otherwise named before anything else t
       "{yyyy}/{mm}/{dd}",
     ]
 
-    // The library refuses a control character anywhere in a path, before it looks for a route.
-    if not letter.is_unsafe_to_print() { mistyped.push("{yyyy}-{mm}-{dd}{letter}") }
+    // The library refuses an ASCII control character anywhere in a path, before it looks for a
+    // route.
+    if Int(letter) >= 32 and Int(letter) != 127 { mistyped.push("{yyyy}-{mm}-{dd}{letter}") }
 
     february = if century % 4 == 0 { 29 } else { 28 }
     if 1 <= day <= [0, 31, february, 31, 30, 31, 30, 31, 31, 30, 31, 30, 31, 0][month] {
