@@ -63,7 +63,7 @@ pub fn convert(units: Units, entries: [Entry], to: Text, limit: Size = max_items
     }
   }
 
-  // Rule 14 in NOTES.md, and that there's no false alarm.
+  // Rule 13 in NOTES.md, and that there's no false alarm.
   claim if succeeds {
     result.total.unit_changed == any day: Date {
       any other: Date {
