@@ -10,38 +10,14 @@ import server/scenarios {
 }
 
 import ./model { Edit, Entry, Line, Model, Name }
+import ./scenes/record_calls { convert_record, entry, number_at, readings_at, total_of }
+import ./scenes/service {
+  add_editor_named, add_unit, bad_field, convert, credentials, define, definitions_of, if_match,
+  log_in, move, refused_edit, restart_after_power_loss, restart_with_admin, size_on, tag_of,
+  with_server, withdraw,
+}
 
 with scenarios
-
-fn with_server(scene: fn()) {
-  scenarios.run(main, settings: ["ADMIN_NAME=admin", "ADMIN_PASSWORD=admin password"], scene)
-}
-
-fn credentials(name: Str) -> Text {
-  json.object().put("name", name).put("password", "{name} password").finish()
-}
-
-fn log_in(name: Str) -> TestClient {
-  as_user(name).with_login(anonymous().post("/login", credentials(name)))
-}
-
-fn add_unit(editor: TestClient, id: Str) -> Reply {
-  editor.post("/units", json.object().put("id", id).put("name", id).put("region", "Kent").finish())
-}
-
-fn define(editor: TestClient, id: Str, start_day: Str, factor: Str, unit: Str) -> Reply {
-  body = json.object().put("factor", factor).put("unit", unit).finish()
-  editor.put("/units/{id}/definitions/{start_day}", body)
-}
-
-fn move(editor: TestClient, id: Str, start_day: Str, new_start: Str) -> Reply {
-  body = json.object().put("start", new_start).finish()
-  editor.patch("/units/{id}/definitions/{start_day}", body)
-}
-
-fn convert(quantity: Str, from: Str, to: Str, day: Str) -> Reply {
-  anonymous().get("/convert?quantity={quantity}&from={from}&to={to}&date={day}")
-}
 
 // A bushel was 64 pints until 1826, and 8 gallons from then. The pint was fixed in litres in 1800.
 fn add_measures(editor: TestClient) {
@@ -59,8 +35,7 @@ test "a unit outlasts a power failure, and its id can't be used again" {
     expect created.status() == 201
     expect created.body == `{"id":"pint","name":"pint","region":"Kent"}`
 
-    power_loss()
-    start([])
+    restart_after_power_loss()
     expect add_unit(editor, "pint").text_at("error") == "taken"
   })
 }
@@ -122,10 +97,6 @@ test "only an admin adds and removes editors, and what an editor entered stays" 
   })
 }
 
-fn restart_with_admin(name: Str) {
-  start(["ADMIN_NAME={name}", "ADMIN_PASSWORD={name} password"])
-}
-
 fn id_of(name: Str) -> Text { anonymous().post("/login", credentials(name)).text_at("id") }
 
 const unused_password = "ADMIN_PASSWORD wasn't used"
@@ -146,7 +117,7 @@ test "a new admin shuts out a thief who changed the first one's password" {
   with_server(() => {
     (stolen, stolen_id) = (log_in("admin"), id_of("admin"))
     add_measures(stolen)
-    before = definitions_of("bushel")
+    before = definitions_of("bushel").body
     changed =
       stolen.post("/password", `{"old_password":"admin password","password":"all mine now"}`)
     thief = as_user("thief").with_login(changed)
@@ -165,7 +136,7 @@ test "a new admin shuts out a thief who changed the first one's password" {
       expect anonymous().post("/login", credentials("admin")).status() == 401
     }
 
-    expect definitions_of("bushel") == before
+    expect definitions_of("bushel").body == before
   })
 }
 
@@ -179,12 +150,12 @@ test "when two admins remove each other at once, the later one stays, and the ot
       if i == 0 { return thief.delete("/editors/{second_id}") }
       if i == 1 { return define(thief, "pint", "1800-01-01", "1", "litre") }
       expect second.delete("/editors/{thief_id}").status() == 204
-      anonymous().get("/units/pint/definitions")
+      definitions_of("pint")
     }))
 
     // The thief is refused as outranked, or as one whose access has ended.
     expect replies[0].status() is 401 | 403
-    expect definitions_of("pint") == replies[2].body
+    expect definitions_of("pint").body == replies[2].body
     expect second.get("/editors").int_at("editors.size") == 1
   })
 }
@@ -310,12 +281,11 @@ test "editors add, correct and withdraw definitions, in any order" {
     expect corrected.json_at("definitions.1")
       == `{"start":"1826-01-01","until":null,"factor":"8","unit":"gallon"}`
 
-    expect editor.delete("/units/bushel/definitions/1826-01-01").status() == 204
-    expect editor.delete("/units/bushel/definitions/1826-01-01").status() == 404
+    expect withdraw(editor, "bushel", "1826-01-01").status() == 204
+    expect withdraw(editor, "bushel", "1826-01-01").status() == 404
     expect editor.put("/units/bushel", `{"name":"Bushel","region":"Kent"}`).status() == 200
-    power_loss()
-    start([])
-    expect anonymous().get("/units/bushel/definitions").json_at("definitions")
+    restart_after_power_loss()
+    expect definitions_of("bushel").json_at("definitions")
       == `[{"start":"1696-03-25","until":null,"factor":"125/2","unit":"pint"}]`
   })
 }
@@ -325,7 +295,7 @@ test "a refused definition says why, and changes nothing" {
     editor = log_in("admin")
     add_measures(editor)
     expect define(anonymous(), "litre", "1700-01-01", "2", "pint").status() == 401
-    expect anonymous().delete("/units/pint/definitions/1800-01-01").status() == 401
+    expect withdraw(anonymous(), "pint", "1800-01-01").status() == 401
     expect define(editor, "peck", "1700-01-01", "2", "pint").status() == 404
     expect bad_field(define(editor, "litre", "1700-02-29", "2", "pint")) == "start"
     expect define(editor, "litre", "1700-01-01", "2", "peck").text_at("error") == "unknown_unit"
@@ -336,20 +306,8 @@ test "a refused definition says why, and changes nothing" {
     looping = define(editor, "litre", "1700-01-01", "1/36", "bushel")
     expect looping.status() == 409 and looping.text_at("error") == "loop"
     expect looping.text_at("date") == "1800-01-01"
-    expect anonymous().get("/units/litre/definitions").int_at("definitions.size") == 0
+    expect definitions_of("litre").int_at("definitions.size") == 0
   })
-}
-
-// Sends an edit that's to be refused, and expects the unit's definitions to stay as they were, in
-// memory and on the disk.
-fn refused_edit(id: Str, send: fn() -> Reply) -> Reply {
-  before = anonymous().get("/units/{id}/definitions").body
-  reply = send()
-  expect anonymous().get("/units/{id}/definitions").body == before
-  power_loss()
-  start([])
-  expect anonymous().get("/units/{id}/definitions").body == before
-  reply
 }
 
 test "a withdrawal that would make a loop is refused, and changes nothing" {
@@ -359,13 +317,13 @@ test "a withdrawal that would make a loop is refused, and changes nothing" {
 
     // From 1826 the bushel no longer rests on the pint, so the pint may come to rest on the bushel.
     expect define(editor, "pint", "1850-01-01", "1/64", "bushel").status() == 200
-    refusal = refused_edit("bushel", () => editor.delete("/units/bushel/definitions/1826-01-01"))
+    refusal = refused_edit("bushel", () => withdraw(editor, "bushel", "1826-01-01"))
     expect refusal.status() == 409 and refusal.text_at("error") == "loop"
     expect refusal.text_at("date") == "1850-01-01"
     expect convert("8", "pint", "gallon", "1850-01-01").text_at("quantity") == "1"
 
-    expect editor.delete("/units/pint/definitions/1850-01-01").status() == 204
-    expect editor.delete("/units/bushel/definitions/1826-01-01").status() == 204
+    expect withdraw(editor, "pint", "1850-01-01").status() == 204
+    expect withdraw(editor, "bushel", "1826-01-01").status() == 204
   })
 }
 
@@ -382,7 +340,7 @@ test "a unit's 201st definition is refused, until another is withdrawn" {
     expect refusal.status() == 409 and refusal.text_at("error") == "too_many_definitions"
 
     expect define(editor, "gill", "1800-01-01", "1/3", "pint").int_at("definitions.size") == 200
-    expect editor.delete("/units/gill/definitions/1601-01-01").status() == 204
+    expect withdraw(editor, "gill", "1601-01-01").status() == 204
     expect define(editor, "gill", "1801-01-01", "1/5", "pint").int_at("definitions.size") == 200
   })
 }
@@ -404,9 +362,7 @@ test "of a withdrawal and a definition that make a loop together, just one is re
     editor = log_in("admin")
     add_measures(editor)
     statuses = simulate(only: [], () => tasks.map_index(2, i => {
-      if i == 0 {
-        return editor.delete("/units/bushel/definitions/1826-01-01").status()
-      }
+      if i == 0 { return withdraw(editor, "bushel", "1826-01-01").status() }
 
       define(editor, "pint", "1850-01-01", "1/64", "bushel").status()
     }))
@@ -517,11 +473,11 @@ test "a factor is never served again once a unit that it depends on is redefined
       expect convert("1", "bushel", "litre", "1810-01-01").text_at("factor") == expected
     }
 
-    expect editor.delete("/units/pint/definitions/1900-01-01").status() == 204
+    expect withdraw(editor, "pint", "1900-01-01").status() == 204
     seen.add(bushel_derived_at())
     expect seen.size == 6
 
-    expect editor.delete("/units/pint/definitions/1800-01-01").status() == 204
+    expect withdraw(editor, "pint", "1800-01-01").status() == 204
     expect convert("1", "bushel", "litre", "1810-01-01").text_at("error") == "unrelated"
   })
 }
@@ -555,49 +511,6 @@ fn add_tithe_measures(editor: TestClient) {
   ] {
     expect define(editor, id, start_day, factor, unit).status() == 200
   }
-}
-
-// An entry's JSON, for amounts that are written as in "3 quarter, 2 bushel".
-fn entry(date: Str, amounts: Str) -> Text {
-  items = amounts.split_text(", ").map(amount => {
-    (quantity, unit) = amount.cut(' ')
-    json.object().put("quantity", quantity).put("unit", unit else "").finish()
-  })
-
-  "\{\"date\":\"{date}\",\"amounts\":[{items.join(",")}]}"
-}
-
-// `places` is JSON.
-fn convert_record(to: Str, entries: [Text], places: Str? = none) -> Reply {
-  field = places.map(value => "\"places\":{value},") else ""
-  anonymous().post("/convert/record", "\{\"to\":\"{to}\",{field}\"entries\":[{entries.join(",")}]}")
-}
-
-// An entry's readings, with a line for each.
-fn readings_at(reply: Reply, position: Int) -> List<Text> {
-  List.filled_by(reply.int_at("entries.{position}.readings.size"), i => {
-    path = "entries.{position}.readings.{i}"
-    days = "{reply.text_at("{path}.start")} {reply.json_at("{path}.until").replace("\"", "")}"
-    if reply.json_at(path).contains(`"error"`) {
-      return "{days}: {reply.text_at("{path}.error")} {reply.text_at("{path}.unit")}"
-    }
-
-    cited = List.filled_by(reply.int_at("{path}.definitions.size"), j => {
-      definition = "{path}.definitions.{j}"
-      " {reply.text_at("{definition}.id")}@{reply.text_at("{definition}.start")[..4]}"
-    })
-
-    "{days}: {number_at(reply, path)}{cited.join("")}"
-  })
-}
-
-fn number_at(reply: Reply, path: Str) -> Text {
-  "{reply.text_at("{path}.quantity")} ({reply.text_at("{path}.decimal")})"
-}
-
-fn total_of(reply: Reply) -> Text {
-  (low, high) = (number_at(reply, "total.low"), number_at(reply, "total.high"))
-  "{low} to {high} without {reply.json_at("total.left_out")}"
 }
 
 const tithe = "3 quarter, 2 bushel, 1 peck"
@@ -717,12 +630,6 @@ test "a record is converted by the latest edits" {
     expect corrected.text_at("entries.0.readings.0.definitions.2.factor") == "14/25"
     expect corrected.text_at("entries.0.readings.1.definitions.1.factor") == "14/25"
   })
-}
-
-// The field that a malformed request is refused for.
-fn bad_field(reply: Reply) -> Text {
-  expect reply.status() == 400 and reply.text_at("error") == "bad_request"
-  reply.text_at("field")
 }
 
 // A malformed record is refused as that, even if it's to a unit that isn't stored.
@@ -880,11 +787,6 @@ fn add_misdated_measures(editor: TestClient) {
   expect define(editor, "bushel", "1696-03-25", "64", "pint").status() == 200
 }
 
-// How many of `to` make one of `from`.
-fn size_on(day: Str, from: Str, to: Str) -> Text { convert("1", from, to, day).text_at("quantity") }
-
-fn definitions_of(id: Str) -> Text { anonymous().get("/units/{id}/definitions").body }
-
 test "an editor moves a definition, and conversions, records, the list and the sheet show it" {
   with_server(() => {
     editor = log_in("admin")
@@ -897,7 +799,7 @@ test "an editor moves a definition, and conversions, records, the list and the s
       == `{"definitions":[{"start":"1600-01-01","until":"1826-01-01","factor":"11/20","unit":"litre"},`
         + `{"start":"1826-01-01","until":null,"factor":"71/125","unit":"litre"}]}`
 
-    expect definitions_of("pint") == moved.body
+    expect definitions_of("pint").body == moved.body
     expect size_on("1825-09-29", "bushel", "litre") == "176/5"
     expect size_on("1825-12-31", "bushel", "litre") == "176/5"
     expect size_on("1826-01-01", "bushel", "litre") == "4544/125"
@@ -961,7 +863,7 @@ test "a move never overwrites a definition, and one to the same start changes no
     derived_at = bushel_derived_at()
     unmoved = move(editor, "pint", "1700-01-01", "1700-01-01")
     expect unmoved.status() == 200 and unmoved.body == before
-    expect definitions_of("pint") == before and bushel_derived_at() == derived_at
+    expect definitions_of("pint").body == before and bushel_derived_at() == derived_at
 
     // A real move ends the factor, even if it's in another period.
     expect move(editor, "pint", "1826-01-01", "1827-01-01").status() == 200
@@ -999,7 +901,7 @@ test "a mistaken move says why, and changes nothing" {
     }
 
     expect move(anonymous(), "pint", "1700-01-01", "1702-01-01").status() == 401
-    expect definitions_of("pint") == before
+    expect definitions_of("pint").body == before
   })
 }
 
@@ -1027,12 +929,8 @@ test "a unit that has 200 definitions can have one moved" {
 
     expect move(editor, "peck", "1800-01-01", "1500-01-01").status() == 200
     for is_restarted in [false, true] {
-      if is_restarted {
-        power_loss()
-        start([])
-      }
-
-      expect anonymous().get("/units/peck/definitions").int_at("definitions.size") == 200
+      if is_restarted { restart_after_power_loss() }
+      expect definitions_of("peck").int_at("definitions.size") == 200
       expect size_on("1600-12-31", "peck", "pint") == "17"
       expect size_on("1800-01-01", "peck", "pint") == "16"
     }
@@ -1044,7 +942,7 @@ fn edit_pint_at(editor: TestClient, start_day: Str) -> List<Reply> {
   [
     define(editor, "pint", start_day, "0.56", "litre"),
     move(editor, "pint", start_day, "1751-01-01"),
-    editor.delete("/units/pint/definitions/{start_day}"),
+    withdraw(editor, "pint", start_day),
   ]
 }
 
@@ -1052,7 +950,7 @@ test "an editor whose start isn't a day is shown how to write one" {
   with_server(() => {
     editor = log_in("admin")
     add_misdated_measures(editor)
-    before = definitions_of("pint")
+    before = definitions_of("pint").body
     for start_day in ["1750", "1700-02-29", "01%2F05%2F1825"] {
       for refusal in edit_pint_at(editor, start_day) {
         expect bad_field(refusal) == "start" and refusal.text_at("message").contains("1826-01-01")
@@ -1061,14 +959,16 @@ test "an editor whose start isn't a day is shown how to write one" {
       expect edit_pint_at(anonymous(), start_day).all(reply => reply.status() == 401)
     }
 
-    missing = editor.delete("/units/pint/definitions/1750-01-01")
+    missing = withdraw(editor, "pint", "1750-01-01")
     expect missing.status() == 404 and missing.text_at("error") == "not_found"
-    expect definitions_of("pint") == before
+    expect definitions_of("pint").body == before
   })
 }
 
 type Century = Int where 0 <= it <= 99
+
 type MonthNumber = Int where 0 <= it <= 13
+
 type DayNumber = Int where 0 <= it <= 32
 
 test "a start is taken if it's a day, and otherwise named before anything else that's wrong" (
@@ -1113,17 +1013,8 @@ test "a start is taken if it's a day, and otherwise named before anything else t
   })
 }
 
-fn tag_of(id: Str) -> Text { anonymous().get("/units/{id}/definitions").header("etag") }
-
-fn if_match(editor: TestClient, tag: Str) -> TestClient { editor.with_header("if-match", tag) }
-
 fn is_stale(reply: Reply) -> Bool {
   reply.status() == 412 and reply.text_at("error") == "precondition_failed"
-}
-
-fn add_editor_named(name: Str) -> TestClient {
-  expect log_in("admin").post("/editors", credentials(name)).status() == 201
-  log_in(name)
 }
 
 test "a correction that comes after another editor's move is refused" {
@@ -1137,8 +1028,8 @@ test "a correction that comes after another editor's move is refused" {
     late = if_match(admin, first)
     expect is_stale(define(late, "pint", "1825-05-01", "0.5683", "litre"))
     expect is_stale(move(late, "pint", "1825-05-01", "1827-01-01"))
-    expect is_stale(late.delete("/units/pint/definitions/1600-01-01"))
-    expect definitions_of("pint") == moved.body and tag_of("pint") == moved.header("etag")
+    expect is_stale(withdraw(late, "pint", "1600-01-01"))
+    expect definitions_of("pint").body == moved.body and tag_of("pint") == moved.header("etag")
   })
 }
 
@@ -1149,8 +1040,7 @@ test "a tag outlasts a restart and other units' edits, but never comes back once
     moved = move(editor, "pint", "1825-05-01", "1826-01-01")
     expect define(editor, "bushel", "1696-03-25", "63", "pint").status() == 200
     expect editor.put("/units/pint", `{"name":"Corn pint","region":"Kent"}`).status() == 200
-    power_loss()
-    start([])
+    restart_after_power_loss()
 
     as_moved = if_match(editor, moved.header("etag"))
     corrected = define(as_moved, "pint", "1826-01-01", "0.5683", "litre")
@@ -1180,7 +1070,7 @@ test "If-Match needs the current tag, alone or in a list, or a star" {
     }
 
     expect define(if_match(editor, "*"), "pint", "1500-01-01", "1", "litre").status() == 200
-    expect if_match(editor, "*").delete("/units/pint/definitions/1501-01-01").status() == 404
+    expect withdraw(if_match(editor, "*"), "pint", "1501-01-01").status() == 404
 
     // No other header is a condition.
     other = editor.with_header("if-none-match", "*").with_header("if-unmodified-since", "never")
@@ -1198,7 +1088,7 @@ test "a stale tag is refused after a 400, a 401 or an unknown id, and before any
     expect bad_field(move(late, "pint", "1600-01-01", "1601")) == "start"
     expect define(late, "gill", "1600-01-01", "1", "litre").status() == 404
     expect move(late, "gill", "1600-01-01", "1601-01-01").status() == 404
-    expect late.delete("/units/gill/definitions/1600-01-01").status() == 404
+    expect withdraw(late, "gill", "1600-01-01").status() == 404
 
     for unit in ["gill", "bushel"] {
       expect is_stale(define(late, "pint", "1600-01-01", "1", unit))
@@ -1212,7 +1102,7 @@ test "a stale tag is refused after a 400, a 401 or an unknown id, and before any
       expect is_stale(move(late, "pint", start_day, new_start))
     }
 
-    expect is_stale(late.delete("/units/pint/definitions/1601-01-01"))
+    expect is_stale(withdraw(late, "pint", "1601-01-01"))
   })
 }
 
@@ -1225,7 +1115,7 @@ test "a tagged edit that's repeated with its idempotency key gets its first repl
     later = define(editor, "pint", "1825-05-01", "0.57", "litre")
     again = define(keyed, "pint", "1825-05-01", "0.5683", "litre")
     expect again.body == first.body and again.header("etag") == first.header("etag")
-    expect definitions_of("pint") == later.body
+    expect definitions_of("pint").body == later.body
   })
 }
 
@@ -1273,7 +1163,7 @@ fn send_edit(editor: TestClient, change: Edit) -> Reply {
       factor = "{entry.numerator}/{entry.denominator}"
       define(editor, entry.unit.name, "1700-01-0{entry.start}", factor, entry.of.name)
     }
-    :withdraw(unit, day) => editor.delete("/units/{unit}/definitions/1700-01-0{day}")
+    :withdraw(unit, day) => withdraw(editor, unit.name, "1700-01-0{day}")
     :move(unit, day, new_day) => move(editor, unit.name, "1700-01-0{day}", "1700-01-0{new_day}")
   }
 }
@@ -1301,7 +1191,7 @@ test "edits and conversions agree with a plain model" (edits: [Edit; 18], watche
       expect send_edit(editor, change).status() == expected.apply(change)
       expect_same_factors(expected, watched)
       for name in Name.all {
-        listed = anonymous().get("/units/{name}/definitions").json_at("definitions")
+        listed = definitions_of(name.name).json_at("definitions")
         expect listed == expected.listing(name)
       }
     }
@@ -1327,7 +1217,7 @@ test "every move agrees with a plain model" (entries: [Entry; 8]) {
           Edit.move(made.unit, day, made.start),
         ] {
           expect send_edit(editor, change).status() == expected.apply(change)
-          listed = anonymous().get("/units/{made.unit}/definitions").json_at("definitions")
+          listed = definitions_of(made.unit.name).json_at("definitions")
           expect listed == expected.listing(made.unit)
         }
       }
@@ -1363,7 +1253,7 @@ test "a tagged edit is made as any other if its unit is unchanged, and otherwise
       }
 
       for name in Name.all {
-        listed = anonymous().get("/units/{name}/definitions")
+        listed = definitions_of(name.name)
         expect listed.json_at("definitions") == expected.listing(name)
         expect listed.header("etag") == given[Int(name)].last()
       }
@@ -1386,7 +1276,7 @@ test "of the edits that race with one tag, just one is made" {
       match rival {
         "PUT" => define(second, "pint", "1825-05-01", "0.57", "litre")
         "PATCH" => move(second, "pint", "1825-05-01", "1950-01-01")
-        else => second.delete("/units/pint/definitions/1825-05-01")
+        else => withdraw(second, "pint", "1825-05-01")
       }
     }))
 
@@ -1401,21 +1291,20 @@ test "whatever fails, a tag that was given still means the same definitions" {
   with_server(() => {
     editor = log_in("admin")
     add_misdated_measures(editor)
-    before = anonymous().get("/units/pint/definitions")
+    before = definitions_of("pint")
     tagged = if_match(editor, before.header("etag"))
     replies = simulate(() => tasks.map_index(2, i => {
       if i == 0 { return define(tagged, "pint", "1825-05-01", "0.57", "litre") }
-      anonymous().get("/units/pint/definitions")
+      definitions_of("pint")
     }))
 
     // If the edit was lost, this one takes its place, and mustn't get a tag that it gave out.
-    power_loss()
-    start([])
-    is_kept = definitions_of("pint") != before.body
+    restart_after_power_loss()
+    is_kept = definitions_of("pint").body != before.body
     retry = define(tagged, "pint", "1825-05-01", "0.58", "litre")
     expect retry.status() == if is_kept { 412 } else { 200 }
 
-    now = anonymous().get("/units/pint/definitions")
+    now = definitions_of("pint")
     for seen in replies.filter(reply => reply.end is :status(200)) + [before] {
       expect (seen.header("etag") == now.header("etag")) == (seen.body == now.body)
     }
@@ -1484,7 +1373,7 @@ test "of two moves that clash, just one is made" {
 
     winner = if replies[0].status() == 200 { 0 } else { 1 }
     expect replies[1 - winner].text_at("error") == refusal
-    expect definitions_of(moves[winner].0) == replies[winner].body
+    expect definitions_of(moves[winner].0).body == replies[winner].body
     expect replies[winner].int_at("definitions.size")
       == if moves[winner].0 == "pint" { 3 } else { 2 }
   })
@@ -1495,7 +1384,7 @@ test "of two moves that clash, just one is made" {
 // 1825.
 fn view_pint(way: Int) -> Reply {
   match way {
-    0 => anonymous().get("/units/pint/definitions")
+    0 => definitions_of("pint")
     1 => anonymous().get("/units/pint/definitions.csv")
     else => convert_record("litre", [entry("1825", "1 pint"), entry("1900", "1 pint")])
   }
@@ -1522,11 +1411,7 @@ test "whatever fails, a move is seen whole or not at all, and an acknowledged on
 
     // The move may have been saved with no reply.
     for is_restarted in [false, true] {
-      if is_restarted {
-        power_loss()
-        start([])
-      }
-
+      if is_restarted { restart_after_power_loss() }
       kept = List.filled_by(3, way => view_pint(way).body)
       expect kept == after or (kept == before and replies[3].end is not :status(200))
       expect size_on("1825-09-29", "pint", "litre")
@@ -1548,7 +1433,7 @@ test "whatever fails, an acknowledged definition is kept, and conversions follow
     expect convert("1", "gill", "pint", "1800-01-01").text_at("quantity") == "1"
     replies = simulate(() => tasks.map_index(3, i => add_gill_definition(editor, i)))
 
-    saved = anonymous().get("/units/gill/definitions")
+    saved = definitions_of("gill")
     for i, reply in replies {
       if reply.end is :status(200) { expect saved.contains("170{i}-01-01") }
     }
@@ -1558,7 +1443,7 @@ test "whatever fails, an acknowledged definition is kept, and conversions follow
 
     // An editor who got no reply sends the definition again.
     for i in 0..3 { expect add_gill_definition(editor, i).status() == 200 }
-    expect anonymous().get("/units/gill/definitions").int_at("definitions.size") == 4
+    expect definitions_of("gill").int_at("definitions.size") == 4
   })
 }
 
@@ -1568,24 +1453,23 @@ test "whatever fails, the other acknowledged edits are kept, and a refused one n
     add_measures(editor)
     expect convert("1", "bushel", "litre", "1900-01-01").text_at("quantity") == "454609/12500"
     replies = simulate(() => tasks.map_index(4, i => match i {
-      0 => editor.delete("/units/bushel/definitions/1826-01-01")
+      0 => withdraw(editor, "bushel", "1826-01-01")
       1 => define(editor, "litre", "1900-01-01", "2", "pint")
       2 => add_unit(editor, "peck")
       else => editor.put("/units/pint", `{"name":"Corn pint","region":"Kent"}`)
     }))
 
     // The conversion was remembered before the withdrawal, which may have been saved with no reply.
-    is_withdrawn = not anonymous().get("/units/bushel/definitions").contains("gallon")
+    is_withdrawn = not definitions_of("bushel").contains("gallon")
     expect convert("1", "bushel", "litre", "1900-01-01").text_at("quantity")
       == if is_withdrawn { "176/5" } else { "454609/12500" }
 
-    power_loss()
-    start([])
+    restart_after_power_loss()
     if replies[0].end is :status(204) {
-      expect is_withdrawn and not anonymous().get("/units/bushel/definitions").contains("gallon")
+      expect is_withdrawn and not definitions_of("bushel").contains("gallon")
     }
 
-    expect anonymous().get("/units/litre/definitions").int_at("definitions.size") == 0
+    expect definitions_of("litre").int_at("definitions.size") == 0
     if replies[2].end is :status(201) { expect anonymous().get("/units/peck").status() == 200 }
     if replies[3].end is :status(200) {
       expect anonymous().get("/units/pint").text_at("name") == "Corn pint"
@@ -1604,7 +1488,7 @@ fn set_up_editor(name: Str) -> Customer {
   (pint, gill) = ("{name}-pint", "{name}-gill")
   for id in [pint, gill] { _ = add_unit(editor, id) }
   for start_day in ["1700-01-01", "1800-01-01"] { _ = define(editor, gill, start_day, "1/4", pint) }
-  _ = editor.delete("/units/{gill}/definitions/1800-01-01")
+  _ = withdraw(editor, gill, "1800-01-01")
   _ = move(editor, gill, "1700-01-01", "1701-01-01")
   _ = editor.get("/convert?quantity=1&from={gill}&to={pint}&date=1750-01-01")
   _ = editor.post(
