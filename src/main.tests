@@ -10,6 +10,9 @@ import server/scenarios {
 }
 
 import ./model { Edit, Entry, Line, Model, Name }
+import ./scenes/measures {
+  add_measures, add_pint, add_tithe_measures, add_units, bushel_derived_at,
+}
 import ./scenes/record_calls { convert_record, entry, number_at, readings_at, total_of }
 import ./scenes/service {
   add_editor_named, add_unit, bad_field, convert, credentials, define, definitions_of, if_match,
@@ -18,15 +21,6 @@ import ./scenes/service {
 }
 
 with scenarios
-
-// A bushel was 64 pints until 1826, and 8 gallons from then. The pint was fixed in litres in 1800.
-fn add_measures(editor: TestClient) {
-  for id in ["bushel", "gallon", "pint", "litre"] { expect add_unit(editor, id).status() == 201 }
-  expect define(editor, "bushel", "1826-01-01", "8", "gallon").status() == 200
-  expect define(editor, "bushel", "1696-03-25", "64", "pint").status() == 200
-  expect define(editor, "gallon", "1826-01-01", "4.54609", "litre").status() == 200
-  expect define(editor, "pint", "1800-01-01", "11/20", "litre").status() == 200
-}
 
 test "a unit outlasts a power failure, and its id can't be used again" {
   with_server(() => {
@@ -53,7 +47,7 @@ test "a unit needs an editor, a plain id and a name" {
 test "anyone can list the units, a page at a time" {
   with_server(() => {
     editor = log_in("admin")
-    for id in ["pint", "bushel", "litre"] { _ = add_unit(editor, id) }
+    add_units(editor, ["pint", "bushel", "litre"])
 
     first = anonymous().get("/units?limit=2")
     expect first.int_at("units.size") == 2
@@ -331,7 +325,7 @@ test "a unit's 201st definition is refused, until another is withdrawn" {
   set_time_limit(2m)
   with_server(() => {
     editor = log_in("admin")
-    for id in ["gill", "pint"] { _ = add_unit(editor, id) }
+    add_units(editor, ["gill", "pint"])
     for year in 1601..=1800 {
       expect define(editor, "gill", "{year}-01-01", "1/4", "pint").status() == 200
     }
@@ -436,13 +430,6 @@ test "no result is too large to convert back" {
   })
 }
 
-// Returns when the factor from bushels to litres in 1810 was worked out. It goes by way of the
-// pint.
-fn bushel_derived_at() -> Text {
-  wait(1m)
-  convert("1", "bushel", "litre", "1810-01-01").text_at("derived_at")
-}
-
 test "a factor is remembered, for other quantities and days, and through unrelated edits" {
   with_server(() => {
     editor = log_in("admin")
@@ -497,20 +484,6 @@ test "conversions that race with a correction don't bring the old factor back" {
     expect seen[0] == "32" and seen.all(factor => factor == "32" or factor == "176/5")
     expect convert("1", "bushel", "litre", "1810-01-01").text_at("factor") == "32"
   })
-}
-
-// The units and definitions that the cases of a record start from.
-fn add_tithe_measures(editor: TestClient) {
-  for id in ["litre", "pint", "peck", "bushel", "quarter"] { _ = add_unit(editor, id) }
-  for (id, start_day, factor, unit) in [
-    ("pint", "1600-01-01", "0.55", "litre"),
-    ("pint", "1825-05-01", "0.568", "litre"),
-    ("peck", "1600-01-01", "16", "pint"),
-    ("bushel", "1696-03-25", "4", "peck"),
-    ("quarter", "1600-01-01", "8", "bushel"),
-  ] {
-    expect define(editor, id, start_day, factor, unit).status() == 200
-  }
 }
 
 const tithe = "3 quarter, 2 bushel, 1 peck"
@@ -772,25 +745,17 @@ test "a spreadsheet won't run a name as a formula, or round a long factor" {
 test "a spreadsheet won't turn an id into a date" {
   with_server(() => {
     editor = log_in("admin")
-    for id in ["sep-1826", "mar-12"] { _ = add_unit(editor, id) }
+    add_units(editor, ["sep-1826", "mar-12"])
     _ = define(editor, "sep-1826", "1800-01-01", "2", "mar-12")
     row = csv.rows(anonymous().get("/units/sep-1826/definitions.csv").body, ',')[1]
     expect row.first() == "'sep-1826" and row.last() == "'mar-12"
   })
 }
 
-// The units and definitions that the cases of a move start from.
-fn add_misdated_measures(editor: TestClient) {
-  for id in ["litre", "pint", "peck", "bushel"] { _ = add_unit(editor, id) }
-  expect define(editor, "pint", "1600-01-01", "0.55", "litre").status() == 200
-  expect define(editor, "pint", "1825-05-01", "0.568", "litre").status() == 200
-  expect define(editor, "bushel", "1696-03-25", "64", "pint").status() == 200
-}
-
 test "an editor moves a definition, and conversions, records, the list and the sheet show it" {
   with_server(() => {
     editor = log_in("admin")
-    add_misdated_measures(editor)
+    add_tithe_measures(editor)
     expect size_on("1825-09-29", "bushel", "litre") == "4544/125"
 
     moved = move(editor, "pint", "1825-05-01", "1826-01-01")
@@ -804,7 +769,7 @@ test "an editor moves a definition, and conversions, records, the list and the s
     expect size_on("1825-12-31", "bushel", "litre") == "176/5"
     expect size_on("1826-01-01", "bushel", "litre") == "4544/125"
     expect readings_at(convert_record("litre", [entry("1825", "1 bushel")]), 0)
-      == ["1825-01-01 1826-01-01: 176/5 (35.20) bushel@1696 pint@1600"]
+      == ["1825-01-01 1826-01-01: 176/5 (35.20) bushel@1696 peck@1600 pint@1600"]
     expect anonymous().get("/units/pint/definitions.csv").body
       == sheet_header
         + "pint,pint,Kent,1600-01-01,1826-01-01,11,20,litre\r\n"
@@ -818,16 +783,16 @@ test "an editor moves a definition, and conversions, records, the list and the s
 test "a unit's only definition moves later or earlier, by any distance" {
   with_server(() => {
     editor = log_in("admin")
-    add_misdated_measures(editor)
+    add_tithe_measures(editor)
     expect move(editor, "bushel", "1696-03-25", "1700-01-01").status() == 200
-    too_early = convert("1", "bushel", "pint", "1699-12-31")
+    too_early = convert("1", "bushel", "peck", "1699-12-31")
     expect too_early.status() == 422 and too_early.text_at("error") == "unrelated"
-    expect size_on("1700-01-01", "bushel", "pint") == "64"
+    expect size_on("1700-01-01", "bushel", "peck") == "4"
 
     var current = "1700-01-01"
     for day in ["1650-01-01", "9999-12-31", "0000-01-01"] {
       expect move(editor, "bushel", current, day).status() == 200
-      expect size_on(day, "bushel", "pint") == "64"
+      expect size_on(day, "bushel", "peck") == "4"
       current = day
     }
   })
@@ -835,7 +800,7 @@ test "a unit's only definition moves later or earlier, by any distance" {
 
 // Gives the pint a third definition, and moves that from last to second.
 fn reorder_pint(editor: TestClient) -> Reply {
-  add_misdated_measures(editor)
+  add_tithe_measures(editor)
   expect move(editor, "pint", "1825-05-01", "1826-01-01").status() == 200
   expect define(editor, "pint", "1900-01-01", "0.57", "litre").status() == 200
   move(editor, "pint", "1900-01-01", "1700-01-01")
@@ -921,7 +886,7 @@ test "a unit that has 200 definitions can have one moved" {
   set_time_limit(2m)
   with_server(() => {
     editor = log_in("admin")
-    add_misdated_measures(editor)
+    add_units(editor, ["peck", "pint"])
     for year in 1601..=1800 {
       factor = if year == 1800 { "17" } else { "16" }
       expect define(editor, "peck", "{year}-01-01", factor, "pint").status() == 200
@@ -949,7 +914,7 @@ fn edit_pint_at(editor: TestClient, start_day: Str) -> List<Reply> {
 test "an editor whose start isn't a day is shown how to write one" {
   with_server(() => {
     editor = log_in("admin")
-    add_misdated_measures(editor)
+    add_pint(editor)
     before = definitions_of("pint").body
     for start_day in ["1750", "1700-02-29", "01%2F05%2F1825"] {
       for refusal in edit_pint_at(editor, start_day) {
@@ -979,7 +944,7 @@ test "a start is taken if it's a day, and otherwise named before anything else t
 ) {
   with_server(() => {
     editor = log_in("admin")
-    for id in ["pint", "litre"] { _ = add_unit(editor, id) }
+    add_units(editor, ["pint", "litre"])
     (yyyy, mm, dd) = ("{century.zero_pad(2)}00", month.zero_pad(2), day.zero_pad(2))
     var mistyped: List<Text> = [
       yyyy,
@@ -1020,7 +985,7 @@ fn is_stale(reply: Reply) -> Bool {
 test "a correction that comes after another editor's move is refused" {
   with_server(() => {
     (admin, ann) = (log_in("admin"), add_editor_named("ann"))
-    add_misdated_measures(admin)
+    add_pint(admin)
     first = tag_of("pint")
     moved = move(ann, "pint", "1825-05-01", "1826-01-01")
     expect moved.status() == 200 and moved.header("etag") != first
@@ -1036,7 +1001,7 @@ test "a correction that comes after another editor's move is refused" {
 test "a tag outlasts a restart and other units' edits, but never comes back once it has ended" {
   with_server(() => {
     editor = log_in("admin")
-    add_misdated_measures(editor)
+    add_tithe_measures(editor)
     moved = move(editor, "pint", "1825-05-01", "1826-01-01")
     expect define(editor, "bushel", "1696-03-25", "63", "pint").status() == 200
     expect editor.put("/units/pint", `{"name":"Corn pint","region":"Kent"}`).status() == 200
@@ -1055,7 +1020,7 @@ test "a tag outlasts a restart and other units' edits, but never comes back once
 test "If-Match needs the current tag, alone or in a list, or a star" {
   with_server(() => {
     editor = log_in("admin")
-    add_misdated_measures(editor)
+    add_tithe_measures(editor)
     expect define(editor, "bushel", "1700-01-01", "63", "pint").status() == 200
 
     // The bushel has had as many edits as the pint.
@@ -1081,7 +1046,7 @@ test "If-Match needs the current tag, alone or in a list, or a star" {
 test "a stale tag is refused after a 400, a 401 or an unknown id, and before anything else" {
   with_server(() => {
     editor = log_in("admin")
-    add_misdated_measures(editor)
+    add_tithe_measures(editor)
     (late, stranger) = (if_match(editor, `"old"`), if_match(anonymous(), `"old"`))
     expect define(stranger, "pint", "1600-01-01", "1", "litre").status() == 401
     expect bad_field(define(late, "pint", "1600-01-01", "two", "litre")) == "factor"
@@ -1109,7 +1074,7 @@ test "a stale tag is refused after a 400, a 401 or an unknown id, and before any
 test "a tagged edit that's repeated with its idempotency key gets its first reply and tag" {
   with_server(() => {
     editor = log_in("admin")
-    add_misdated_measures(editor)
+    add_pint(editor)
     keyed = if_match(editor, tag_of("pint")).with_header("idempotency-key", "one correction")
     first = define(keyed, "pint", "1825-05-01", "0.5683", "litre")
     later = define(editor, "pint", "1825-05-01", "0.57", "litre")
@@ -1121,7 +1086,7 @@ test "a tagged edit that's repeated with its idempotency key gets its first repl
 
 test "a total says that its unit changed, even if the change was far down the chain" {
   with_server(() => {
-    add_misdated_measures(log_in("admin"))
+    add_tithe_measures(log_in("admin"))
     entries = [entry("1700", "100 pint"), entry("1900", "100 pint")]
     for (to, sum, is_changed) in [
       ("pint", "200 (200.00)", true),
@@ -1137,7 +1102,7 @@ test "a total says that its unit changed, even if the change was far down the ch
 
 test "whether a total's unit changed goes by just the days that it counts" {
   with_server(() => {
-    add_misdated_measures(log_in("admin"))
+    add_pint(log_in("admin"))
     early = entry("1700", "100 pint")
     cases: List<(List<Text>, Bool, Str)> = [
       ([early, entry("1800/1825-04-30", "100 pint")], false, "[]"),
@@ -1264,7 +1229,7 @@ test "a tagged edit is made as any other if its unit is unchanged, and otherwise
 test "of the edits that race with one tag, just one is made" {
   with_server(() => {
     (admin, ann) = (log_in("admin"), add_editor_named("ann"))
-    add_misdated_measures(admin)
+    add_pint(admin)
     tag = tag_of("pint")
     (first, second) = (if_match(admin, tag), if_match(ann, tag))
     rival = each("PUT", "PATCH", "DELETE")
@@ -1290,7 +1255,7 @@ test "of the edits that race with one tag, just one is made" {
 test "whatever fails, a tag that was given still means the same definitions" {
   with_server(() => {
     editor = log_in("admin")
-    add_misdated_measures(editor)
+    add_pint(editor)
     before = definitions_of("pint")
     tagged = if_match(editor, before.header("etag"))
     replies = simulate(() => tasks.map_index(2, i => {
@@ -1355,7 +1320,7 @@ test "a record that races with a correction is all from before it, or all from a
 test "of two moves that clash, just one is made" {
   with_server(() => {
     editor = log_in("admin")
-    add_misdated_measures(editor)
+    add_tithe_measures(editor)
     expect define(editor, "bushel", "1800-01-01", "36", "litre").status() == 200
     expect define(editor, "pint", "1850-01-01", "1/64", "bushel").status() == 200
 
@@ -1393,7 +1358,7 @@ fn view_pint(way: Int) -> Reply {
 test "whatever fails, a move is seen whole or not at all, and an acknowledged one is kept" {
   with_server(() => {
     editor = log_in("admin")
-    add_misdated_measures(editor)
+    add_pint(editor)
     expect move(editor, "pint", "1825-05-01", "1826-01-01").status() == 200
     after = List.filled_by(3, way => view_pint(way).body)
     expect move(editor, "pint", "1826-01-01", "1825-05-01").status() == 200
@@ -1428,7 +1393,7 @@ fn add_gill_definition(editor: TestClient, i: Int) -> Reply {
 test "whatever fails, an acknowledged definition is kept, and conversions follow what was kept" {
   with_server(() => {
     editor = log_in("admin")
-    for id in ["gill", "pint"] { _ = add_unit(editor, id) }
+    add_units(editor, ["gill", "pint"])
     _ = define(editor, "gill", "1600-01-01", "1", "pint")
     expect convert("1", "gill", "pint", "1800-01-01").text_at("quantity") == "1"
     replies = simulate(() => tasks.map_index(3, i => add_gill_definition(editor, i)))
