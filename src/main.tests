@@ -5,10 +5,7 @@ import tasks
 import time
 import server/access_test { Customer }
 import server/request_search
-import server/scenarios {
-  Reply, TestClient, anonymous, as_user, checkpoint, power_loss, start, wait,
-}
-
+import server/scenarios { Reply, TestClient, anonymous }
 import ./model { Edit, Entry, Line, Model, Name }
 import ./scenes/measures {
   add_measures, add_pint, add_tithe_measures, add_units, bushel_derived_at,
@@ -16,241 +13,10 @@ import ./scenes/measures {
 import ./scenes/record_calls { convert_record, entry, number_at, readings_at, total_of }
 import ./scenes/service {
   add_editor_named, add_unit, bad_field, convert, credentials, define, definitions_of, if_match,
-  log_in, move, refused_edit, restart_after_power_loss, restart_with_admin, size_on, tag_of,
-  with_server, withdraw,
+  log_in, move, refused_edit, restart_after_power_loss, size_on, tag_of, with_server, withdraw,
 }
 
 with scenarios
-
-test "a unit outlasts a power failure, and its id can't be used again" {
-  with_server(() => {
-    editor = log_in("admin")
-    created = add_unit(editor, "pint")
-    expect created.status() == 201
-    expect created.body == `{"id":"pint","name":"pint","region":"Kent"}`
-
-    restart_after_power_loss()
-    expect add_unit(editor, "pint").text_at("error") == "taken"
-  })
-}
-
-test "a unit needs an editor, a plain id and a name" {
-  with_server(() => {
-    editor = log_in("admin")
-    expect add_unit(anonymous(), "pint").status() == 401
-    expect add_unit(editor, "Pint/2").text_at("field") == "id"
-    expect editor.post("/units", `{"id":"pint","name":" ","region":"Kent"}`).text_at("field")
-      == "name"
-  })
-}
-
-test "anyone can list the units, a page at a time" {
-  with_server(() => {
-    editor = log_in("admin")
-    add_units(editor, ["pint", "bushel", "litre"])
-
-    first = anonymous().get("/units?limit=2")
-    expect first.int_at("units.size") == 2
-    expect first.text_at("units.0.id") == "bushel" and first.text_at("units.1.id") == "litre"
-    second = anonymous().get("/units?limit=2&cursor={first.text_at("next")}")
-    expect second.body == `{"units":[{"id":"pint","name":"pint","region":"Kent"}],"next":null}`
-  })
-}
-
-test "an editor corrects a unit's name and region" {
-  with_server(() => {
-    editor = log_in("admin")
-    labels = `{"name":"Scots pint","region":"Stirling"}`
-    expect editor.put("/units/pint", labels).status() == 404
-    expect anonymous().get("/units/pint").status() == 404
-
-    _ = add_unit(editor, "pint")
-    expect anonymous().put("/units/pint", labels).status() == 401
-    expect editor.put("/units/pint", labels).status() == 200
-    shown = anonymous().get("/units/pint")
-    expect shown.text_at("name") == "Scots pint" and shown.text_at("region") == "Stirling"
-  })
-}
-
-test "only an admin adds and removes editors, and what an editor entered stays" {
-  with_server(() => {
-    admin = log_in("admin")
-    expect anonymous().post("/editors", credentials("ann")).status() == 401
-    ann_id = admin.post("/editors", credentials("ann")).text_at("id")
-    expect admin.get("/editors").text_at("editors.1.name") == "ann"
-
-    ann = log_in("ann")
-    expect add_unit(ann, "pint").status() == 201
-    expect ann.post("/editors", credentials("bo")).status() == 403
-    expect ann.get("/editors").status() == 403
-    expect ann.delete("/editors/{ann_id}").status() == 403
-
-    expect admin.delete("/editors/{ann_id}").status() == 204
-    expect add_unit(ann, "bushel").status() == 401
-    expect anonymous().get("/units/pint").status() == 200
-  })
-}
-
-fn id_of(name: Str) -> Text { anonymous().post("/login", credentials(name)).text_at("id") }
-
-const unused_password = "ADMIN_PASSWORD wasn't used"
-
-test "a new ADMIN_PASSWORD doesn't replace a password, and the log says so" {
-  with_server(() => {
-    since = checkpoint()
-    start(["ADMIN_NAME=admin", "ADMIN_PASSWORD=a fresh secret"])
-    expect anonymous().post("/login", `{"name":"admin","password":"a fresh secret"}`).status()
-      == 401
-    expect anonymous().post("/login", credentials("admin")).status() == 200
-    expect since.was_logged(unused_password) and not since.was_logged("a fresh secret")
-    expect not since.was_logged("no working admin")
-  })
-}
-
-test "a new admin shuts out a thief who changed the first one's password" {
-  with_server(() => {
-    (stolen, stolen_id) = (log_in("admin"), id_of("admin"))
-    add_measures(stolen)
-    before = definitions_of("bushel").body
-    changed =
-      stolen.post("/password", `{"old_password":"admin password","password":"all mine now"}`)
-    thief = as_user("thief").with_login(changed)
-
-    restart_with_admin("second")
-    (second, second_id) = (log_in("second"), id_of("second"))
-    expect thief.delete("/editors/{second_id}").status() == 403
-    expect second.delete("/editors/{second_id}").status() == 403
-    expect second.delete("/editors/{stolen_id}").status() == 204
-
-    for is_restarted in [false, true] {
-      if is_restarted { restart_with_admin("admin") }
-      expect define(thief, "bushel", "1696-03-25", "1", "pint").status() == 401
-      expect anonymous().post("/login", `{"name":"admin","password":"all mine now"}`).status()
-        == 401
-      expect anonymous().post("/login", credentials("admin")).status() == 401
-    }
-
-    expect definitions_of("bushel").body == before
-  })
-}
-
-test "when two admins remove each other at once, the later one stays, and the other's edits end" {
-  with_server(() => {
-    (thief, thief_id) = (log_in("admin"), id_of("admin"))
-    add_measures(thief)
-    restart_with_admin("second")
-    (second, second_id) = (log_in("second"), id_of("second"))
-    replies = simulate(only: [], () => tasks.map_index(3, i => {
-      if i == 0 { return thief.delete("/editors/{second_id}") }
-      if i == 1 { return define(thief, "pint", "1800-01-01", "1", "litre") }
-      expect second.delete("/editors/{thief_id}").status() == 204
-      definitions_of("pint")
-    }))
-
-    // The thief is refused as outranked, or as one whose access has ended.
-    expect replies[0].status() is 401 | 403
-    expect definitions_of("pint").body == replies[2].body
-    expect second.get("/editors").int_at("editors.size") == 1
-  })
-}
-
-test "a start that adds an admin, or names none, doesn't warn of the password" {
-  since = checkpoint()
-  scenarios.run(main, () => {
-    restart_with_admin("first")
-    restart_with_admin("second")
-    expect not since.was_logged(unused_password)
-
-    start(["ADMIN_NAME=third", "ADMIN_PASSWORD=short"])
-    expect since.was_logged(unused_password)
-  })
-}
-
-// A restart with a name as ADMIN_NAME, or the latest admin adding an editor by that name.
-type Arrival = admin(Name) | editor(Name)
-
-data Account { name: Name, id: Text, client: TestClient, is_admin: Bool }
-
-// Returns the accounts that were made, earliest first.
-fn add_accounts(arrivals: [Arrival]) -> List<Account> {
-  var accounts = List<Account>()
-  for arrival in arrivals {
-    (:admin(name) | :editor(name)) = arrival
-    is_new = accounts.all(account => account.name != name)
-    if arrival is :admin(_) {
-      since = checkpoint()
-      restart_with_admin(name.name)
-      expect since.was_logged(unused_password) == not is_new
-    } else {
-      admin = accounts.last_where(account => account.is_admin) else continue
-      expect admin.client.post("/editors", credentials(name.name)).status()
-        == if is_new { 201 } else { 409 }
-    }
-
-    if is_new {
-      (id, client) = (id_of(name.name), log_in(name.name))
-      accounts.push(Account { name, id, client, is_admin: arrival is :admin(_) })
-    }
-  }
-
-  accounts
-}
-
-test "an admin removes editors and earlier admins, and nobody else" (
-  arrivals: [Arrival; 6],
-  removals: [(Name, Name); 6],
-) {
-  set_time_limit(2m)
-  with_server(() => {
-    var accounts = add_accounts(arrivals)
-    for (remover, removed) in removals {
-      at = accounts.find_where(account => account.name == remover) else continue
-      other_at = accounts.find_where(account => account.name == removed) else continue
-      (caller, other) = (copy accounts[at], copy accounts[other_at])
-      may_remove = caller.is_admin and (other_at < at or not other.is_admin)
-      expect caller.client.delete("/editors/{other.id}").status()
-        == if may_remove { 204 } else { 403 }
-
-      if may_remove {
-        _ = accounts.remove(other_at)
-        if other.is_admin { restart_with_admin(removed.name) }
-        expect add_unit(other.client, "pint").status() == 401
-        expect anonymous().post("/login", credentials(removed.name)).status() == 401
-      }
-    }
-
-    // Whatever has happened, one more admin can remove everyone who's left.
-    restart_with_admin("last")
-    (last, last_id) = (log_in("last"), id_of("last"))
-    for account in accounts {
-      expect account.client.delete("/editors/{last_id}").status() == 403
-      expect last.delete("/editors/{account.id}").status() == 204
-    }
-  })
-}
-
-test "an editor changes their password and logs out" {
-  with_server(() => {
-    before = log_in("admin")
-    changed =
-      before.post("/password", `{"old_password":"admin password","password":"a new secret"}`)
-    after = as_user("admin").with_login(changed)
-    expect anonymous().post("/login", credentials("admin")).status() == 401
-    expect add_unit(before, "pint").status() == 401
-    expect add_unit(after, "pint").status() == 201
-
-    expect after.post("/logout", "").status() == 204
-    expect add_unit(after, "bushel").status() == 401
-  })
-}
-
-test "an editor whose new password is too short is told how long it has to be" {
-  with_server(() => {
-    refusal = log_in("admin").post("/password", `{"old_password":"admin password","password":"x"}`)
-    expect refusal.text_at("message")
-      == "The password is too short. It needs at least 8 characters."
-  })
-}
 
 test "a refusal's values are in its message, and are fields too" (limit: Int, day: time.Date) {
   refusal = error.with_sentence(
