@@ -1,5 +1,4 @@
 // These run the real server on a simulated network, disk and clock.
-import csv
 import json
 import tasks
 import time
@@ -13,7 +12,8 @@ import ./scenes/measures {
 import ./scenes/record_calls { convert_record, entry, number_at, readings_at, total_of }
 import ./scenes/service {
   add_editor_named, add_unit, bad_field, convert, credentials, define, definitions_of, if_match,
-  log_in, move, refused_edit, restart_after_power_loss, size_on, tag_of, with_server, withdraw,
+  log_in, move, refused_edit, restart_after_power_loss, sheet_header, size_on, tag_of, with_server,
+  withdraw,
 }
 
 with scenarios
@@ -29,125 +29,6 @@ test "a refusal's values are in its message, and are fields too" (limit: Int, da
   expected = json.object().put("error", "full").put("message", message)
   expect body_with_sentence(refusal)
     == expected.put("limit", "{limit}").put("date", "{day}").finish()
-}
-
-test "anyone converts a quantity as it stood on a day, and back again" {
-  with_server(() => {
-    add_measures(log_in("admin"))
-    converted = convert("2.5", "bushel", "litre", "1825-12-31")
-    expect converted.text_at("quantity") == "88" and converted.text_at("factor") == "176/5"
-    expect converted.header("cache-control") == "no-store"
-    expect converted.text_at("unit") == "litre" and converted.text_at("date") == "1825-12-31"
-    expect convert("1", "bushel", "litre", "1826-01-01").text_at("quantity") == "454609/12500"
-
-    for quantity in ["0", "1", "-22/7", "123456789012345678901234567890/11"] {
-      pints = convert(quantity, "bushel", "pint", "1900-01-01").text_at("quantity")
-      expect convert(pints, "pint", "bushel", "1900-01-01").text_at("quantity") == quantity
-    }
-  })
-}
-
-test "a conversion that can't be made says why" {
-  with_server(() => {
-    add_measures(log_in("admin"))
-    expect convert("1", "bushel", "litre", "1799-12-31").text_at("error") == "unrelated"
-    expect convert("1", "peck", "litre", "1900-01-01").status() == 404
-    expect convert("1", "litre", "peck", "1900-01-01").status() == 404
-    expect convert("1/0", "bushel", "litre", "1900-01-01").text_at("field") == "quantity"
-    expect convert("1", "bushel", "litre", "1900-02-29").text_at("field") == "date"
-    expect anonymous().get("/convert?quantity=1&from=pint&to=pint").text_at("field") == "date"
-  })
-}
-
-test "a conversion goes through 100 definitions and no more, on its two chains together" {
-  set_time_limit(2m)
-  with_server(() => {
-    // a1 to a51 and b1 to b50 are two chains that meet at the litre. Each unit is twice the last.
-    editor = log_in("admin")
-    _ = add_unit(editor, "litre")
-    for (chain, length) in [("a", 51), ("b", 50)] {
-      for i in 1..=length {
-        _ = add_unit(editor, "{chain}{i}")
-        smaller: Text = if i == 1 { "litre" } else { "{chain}{i - 1}" }
-        expect define(editor, "{chain}{i}", "1700-01-01", "2", smaller).status() == 200
-      }
-    }
-
-    expect convert("3", "a50", "b50", "1700-01-01").text_at("quantity") == "3"
-    expect convert("3", "a51", "b49", "1700-01-01").text_at("quantity") == "12"
-    for (from, to) in [("a51", "b50"), ("b50", "a51")] {
-      refusal = convert("3", from, to, "1700-01-01")
-      expect refusal.status() == 422 and refusal.text_at("error") == "too_far"
-    }
-  })
-}
-
-test "no result is too large to convert back" {
-  with_server(() => {
-    add_measures(log_in("admin"))
-    largest = "1" + "0".repeat(4998)
-    pints = convert(largest, "bushel", "pint", "1700-01-01").text_at("quantity")
-    expect pints.size == 5000
-    expect convert(pints, "pint", "bushel", "1700-01-01").text_at("quantity") == largest
-    expect convert("{largest}0", "bushel", "pint", "1700-01-01").text_at("error") == "too_large"
-    expect convert("1/{largest}0", "pint", "bushel", "1700-01-01").text_at("error") == "too_large"
-  })
-}
-
-test "a factor is remembered, for other quantities and days, and through unrelated edits" {
-  with_server(() => {
-    editor = log_in("admin")
-    add_measures(editor)
-    first = bushel_derived_at()
-    expect define(editor, "gallon", "1826-01-01", "9/2", "litre").status() == 200
-    expect define(editor, "pint", "1800-01-01", "1", "bushel").status() == 409
-    expect bushel_derived_at() == first
-    expect convert("7", "bushel", "litre", "1825-12-31").text_at("derived_at") == first
-  })
-}
-
-test "a factor is never served again once a unit that it depends on is redefined" {
-  with_server(() => {
-    editor = log_in("admin")
-    add_measures(editor)
-    var seen = Set.of([bushel_derived_at()])
-
-    // Only the first of these gives the factor a new value, and the second gives the old one back.
-    for (id, start_day, factor, unit, expected) in [
-      ("pint", "1800-01-01", "1/2", "litre", "32"),
-      ("pint", "1800-01-01", "11/20", "litre", "176/5"),
-      ("pint", "1900-01-01", "3", "litre", "176/5"),
-      ("bushel", "1826-01-01", "9", "gallon", "176/5"),
-    ] {
-      expect define(editor, id, start_day, factor, unit).status() == 200
-      seen.add(bushel_derived_at())
-      expect convert("1", "bushel", "litre", "1810-01-01").text_at("factor") == expected
-    }
-
-    expect withdraw(editor, "pint", "1900-01-01").status() == 204
-    seen.add(bushel_derived_at())
-    expect seen.size == 6
-
-    expect withdraw(editor, "pint", "1800-01-01").status() == 204
-    expect convert("1", "bushel", "litre", "1810-01-01").text_at("error") == "unrelated"
-  })
-}
-
-test "conversions that race with a correction don't bring the old factor back" {
-  with_server(() => {
-    editor = log_in("admin")
-    add_measures(editor)
-    seen = simulate(only: [], () => tasks.map_index(4, i => {
-      if i == 0 {
-        expect define(editor, "pint", "1800-01-01", "1/2", "litre").status() == 200
-      }
-
-      convert("1", "bushel", "litre", "1810-01-01").text_at("factor")
-    }))
-
-    expect seen[0] == "32" and seen.all(factor => factor == "32" or factor == "176/5")
-    expect convert("1", "bushel", "litre", "1810-01-01").text_at("factor") == "32"
-  })
 }
 
 const tithe = "3 quarter, 2 bushel, 1 peck"
@@ -365,54 +246,6 @@ test "a record may have 1,000 entries" {
     expect reply.body.count(`"quantity":"23856/25"`) == 1000
     expect reply.body.count(`"until"`) == 2000
     expect total_of(reply) == "940800 (940800.00) to 954240 (954240.00) without []"
-  })
-}
-
-const sheet_header = "\u{feff}id,unit_name,region,start,until,numerator,denominator,unit\r\n"
-
-test "anyone exports a unit's history as a sheet" {
-  with_server(() => {
-    add_measures(log_in("admin"))
-    sheet = anonymous().get("/units/bushel/definitions.csv")
-    expect sheet.header("content-type") == "text/csv; charset=utf-8"
-    expect sheet.header("content-disposition").contains("bushel.csv")
-    expect sheet.body
-      == sheet_header
-        + "bushel,bushel,Kent,1696-03-25,1826-01-01,64,1,pint\r\n"
-        + "bushel,bushel,Kent,1826-01-01,,8,1,gallon\r\n"
-
-    expect anonymous().get("/units/litre/definitions.csv").body == sheet_header
-    expect anonymous().get("/units/peck/definitions.csv").status() == 404
-  })
-}
-
-test "a spreadsheet won't run a name as a formula, or round a long factor" {
-  with_server(() => {
-    editor = log_in("admin")
-    add_measures(editor)
-    _ = editor.put("/units/pint", `{"name":"=1+1","region":"Liège, \"old\" town"}`)
-    _ = define(editor, "pint", "1800-01-01", "1234567890123456789/2", "litre")
-    sheet = anonymous().get("/units/pint/definitions.csv")
-    expect csv.rows(sheet.body, ',')[1] == [
-      "pint",
-      "'=1+1",
-      `Liège, "old" town`,
-      "1800-01-01",
-      "",
-      "'1234567890123456789",
-      "2",
-      "litre",
-    ]
-  })
-}
-
-test "a spreadsheet won't turn an id into a date" {
-  with_server(() => {
-    editor = log_in("admin")
-    add_units(editor, ["sep-1826", "mar-12"])
-    _ = define(editor, "sep-1826", "1800-01-01", "2", "mar-12")
-    row = csv.rows(anonymous().get("/units/sep-1826/definitions.csv").body, ',')[1]
-    expect row.first() == "'sep-1826" and row.last() == "'mar-12"
   })
 }
 

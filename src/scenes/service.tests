@@ -79,3 +79,5 @@ pub fn refused_edit(id: Str, send: fn() -> Reply) -> Reply {
   expect definitions_of(id).body == before
   reply
 }
+
+pub const sheet_header = "\u{feff}id,unit_name,region,start,until,numerator,denominator,unit\r\n"
