@@ -1,16 +1,15 @@
-// These run the real server on a simulated network, disk and clock.
+// Tests of the service as a whole. Those of each subject are in scenes/.
 import json
 import tasks
 import time
 import server/access_test { Customer }
 import server/request_search
-import server/scenarios { Reply, TestClient, anonymous }
-import ./model { Edit, Entry, Line, Model, Name }
+import server/scenarios { anonymous }
 import ./scenes/measures { add_measures }
-import ./scenes/record_calls { convert_record, entry }
+import ./scenes/record_calls { entry }
 import ./scenes/service {
-  add_unit, convert, credentials, define, definitions_of, if_match, log_in, move,
-  restart_after_power_loss, tag_of, with_server, withdraw,
+  add_unit, convert, credentials, define, definitions_of, log_in, move, restart_after_power_loss,
+  with_server, withdraw,
 }
 
 with scenarios
@@ -26,131 +25,6 @@ test "a refusal's values are in its message, and are fields too" (limit: Int, da
   expected = json.object().put("error", "full").put("message", message)
   expect body_with_sentence(refusal)
     == expected.put("limit", "{limit}").put("date", "{day}").finish()
-}
-
-fn send_edit(editor: TestClient, change: Edit) -> Reply {
-  match change {
-    :define(entry) => {
-      factor = "{entry.numerator}/{entry.denominator}"
-      define(editor, entry.unit.name, "1700-01-0{entry.start}", factor, entry.of.name)
-    }
-    :withdraw(unit, day) => withdraw(editor, unit.name, "1700-01-0{day}")
-    :move(unit, day, new_day) => move(editor, unit.name, "1700-01-0{day}", "1700-01-0{new_day}")
-  }
-}
-
-fn expect_same_factors(expected: Model, from: Name) {
-  for to in Name.all {
-    for day in 1..=5 {
-      reply = convert("1", from.name, to.name, "1700-01-0{day}")
-      match expected.factor(from, to, day) {
-        some(factor) => expect reply.text_at("quantity") == factor
-        none => expect reply.text_at("error") == "unrelated"
-      }
-    }
-  }
-}
-
-// The conversions after each edit also fill the cache, so a stale factor would show after the next.
-test "edits and conversions agree with a plain model" (edits: [Edit; 18], watched: Name) {
-  set_time_limit(5m)
-  with_server(() => {
-    editor = log_in("admin")
-    for name in Name.all { _ = add_unit(editor, name.name) }
-    var expected = Model {}
-    for change in edits {
-      expect send_edit(editor, change).status() == expected.apply(change)
-      expect_same_factors(expected, watched)
-      for name in Name.all {
-        listed = definitions_of(name.name).json_at("definitions")
-        expect listed == expected.listing(name)
-      }
-    }
-  })
-}
-
-// Generated moves seldom find a definition, so this tries every move of each one that was made.
-test "every move agrees with a plain model" (entries: [Entry; 8]) {
-  set_time_limit(5m)
-  with_server(() => {
-    editor = log_in("admin")
-    for name in Name.all { _ = add_unit(editor, name.name) }
-    var expected = Model {}
-    for each_entry in entries {
-      expect send_edit(editor, :define(each_entry)).status() == expected.apply(:define(each_entry))
-    }
-
-    for made in copy expected.entries {
-      for day in 2..=4 {
-        // An accepted move is undone, so that the next starts from the same definitions.
-        for change in [
-          Edit.move(made.unit, made.start, day),
-          Edit.move(made.unit, day, made.start),
-        ] {
-          expect send_edit(editor, change).status() == expected.apply(change)
-          listed = definitions_of(made.unit.name).json_at("definitions")
-          expect listed == expected.listing(made.unit)
-        }
-      }
-    }
-  })
-}
-
-// How many changes ago an editor read a unit's definitions.
-type Age = Int where 0 <= it <= 2
-
-test "a tagged edit is made as any other if its unit is unchanged, and otherwise never" (
-  edits: [(Edit, Age); 24],
-) {
-  set_time_limit(5m)
-  with_server(() => {
-    editor = log_in("admin")
-    for name in Name.all { _ = add_unit(editor, name.name) }
-
-    // Each unit's tags, earliest first, with one more for each change.
-    var expected = Model {}, given = Name.all.map(name => List.filled(1, tag_of(name.name)))
-    for (change, age) in edits {
-      edit tags = given[Int(change.unit())]
-      sent = max(tags.size - 1 - age, 0)
-      reply = send_edit(if_match(editor, tags[sent]), change)
-      expect reply.status() == if sent == tags.size - 1 { expected.apply(change) } else { 412 }
-
-      is_unmoved = change is :move(_, day, new_day) and day == new_day
-      now = tag_of(change.unit().name)
-      if reply.status() == 200 { expect reply.header("etag") == now }
-      if reply.status() < 300 and not is_unmoved {
-        expect not tags.has(now)
-        tags.push(now)
-      }
-
-      for name in Name.all {
-        listed = definitions_of(name.name)
-        expect listed.json_at("definitions") == expected.listing(name)
-        expect listed.header("etag") == given[Int(name)].last()
-      }
-    }
-  })
-}
-
-fn line_entry(line: Line) -> Text {
-  amounts = line.shares.map(share => "{share.halves}/2 {share.id()}")
-  entry("1700-01-0{line.first_day()}/1700-01-0{line.last_day()}", amounts.join(", "))
-}
-
-test "records agree with a plain model after each edit" (edits: [Edit; 18], lines: [Line; 3]) {
-  set_time_limit(5m)
-  with_server(() => {
-    editor = log_in("admin")
-    for name in Name.all { _ = add_unit(editor, name.name) }
-    var expected = Model {}
-    for change in edits {
-      expect send_edit(editor, change).status() == expected.apply(change)
-      for to in Name.all {
-        expect convert_record(to.name, lines.map(line_entry), "1").body
-          == expected.record(lines, to)
-      }
-    }
-  })
 }
 
 test "whatever fails, the other acknowledged edits are kept, and a refused one never is" {
