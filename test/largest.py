@@ -10,7 +10,7 @@ from datetime import date, timedelta
 from fractions import Fraction
 
 sys.dont_write_bytecode = True
-from service import Client, log_in, start_server, timed
+from service import Client, Server, log_in, timed
 
 STEPS, DEFINITIONS, FACTOR_DIGITS = 100, 200, 40
 sys.set_int_max_str_digits(0)
@@ -28,9 +28,8 @@ def start_of(step, number):
 def load_chain(token):
     """Defines u0 in u1, and so on up to u100, each 200 times. Returns their factors."""
     factors = [[random_fraction(FACTOR_DIGITS) for _ in range(DEFINITIONS)] for _ in range(STEPS)]
-    editor = Client(token)
-    for unit in [f"u{step}" for step in range(STEPS + 1)] + ["leaf"]:
-        editor.call("POST", "/units", {"id": unit, "name": "é" * 200, "region": "é" * 200}, 201)
+    units = [f"u{step}" for step in range(STEPS + 1)] + ["leaf"]
+    Client(token).add_units(units, name="é" * 200, region="é" * 200)
 
     def load_unit(step):
         client = Client(token)
@@ -117,25 +116,18 @@ def check_moves(token, factors):
 
 def main():
     random.seed(1)
-    server = start_server()
-    try:
+    with Server() as server:
         token = log_in()
         factors = timed("load", lambda: load_chain(token))
 
-        server.kill()
-        server.wait()
-        server = timed("restart", start_server)
+        timed("restart", server.kill_and_restart)
         check_conversions(factors)
         check_record(factors)
         check_sheet(factors)
         check_loops(token)
         check_refused_entry()
         check_moves(token, factors)
-
-        server.terminate()
-        assert server.wait(30) == 0, "the server didn't stop cleanly"
-    finally:
-        server.kill()
+        server.stop_cleanly()
 
 
 main()

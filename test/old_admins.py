@@ -10,7 +10,7 @@ import tarfile
 from pathlib import Path
 
 sys.dont_write_bytecode = True
-from service import Client, log_in, start_server
+from service import Client, Server, log_in
 
 
 def account(name):
@@ -21,12 +21,9 @@ def main():
     with tarfile.open(Path(__file__).with_name("two_admins.tar.gz")) as archive:
         archive.extractall("data")
 
-    server = start_server(account("second"))
-    try:
+    with Server(account("second")) as server:
         earlier = [log_in(account(name)) for name in ["admin", "second"]]
-        server.kill()
-        server.wait()
-        server = start_server(account("third"))
+        server.kill_and_restart(account("third"))
         third = Client(log_in(account("third")))
         ids = {each["name"]: each["id"] for each in json.loads(third.call("GET", "/editors"))["editors"]}
 
@@ -39,8 +36,6 @@ def main():
             Client().call("POST", "/login", account(name), 401)
 
         assert Client().convert(1, "bushel", "litre", "1900-01-01") == "4544/125"
-    finally:
-        server.kill()
 
 
 main()

@@ -12,7 +12,7 @@ from concurrent.futures import ThreadPoolExecutor
 from datetime import date, timedelta
 
 sys.dont_write_bytecode = True
-from service import Client, log_in, start_server, timed
+from service import Client, Server, log_in, timed
 
 # The search follows the whole tail on each day that a switch changes its unit. That's 36 million
 # links, several times what fits in the second that it's allowed, so a faster machine is stopped too.
@@ -24,11 +24,6 @@ def load(token):
     editor = Client(token)
     units = ["bushel", "litre"] + [f"tail{i}" for i in range(TAIL + 1)]
     units += [f"{kind}{i}" for kind in ["switch", "detour"] for i in range(SWITCHES + 1)]
-
-    def add_units(share):
-        client = Client(token)
-        for unit in share:
-            client.call("POST", "/units", {"id": unit, "name": unit, "region": "Kent"}, 201)
 
     def load_tail():
         client = Client(token)
@@ -44,7 +39,7 @@ def load(token):
 
     # Each unit is defined before the rest of its chain, which keeps these edits' own searches short.
     with ThreadPoolExecutor(4) as pool:
-        list(pool.map(add_units, [units[i::4] for i in range(4)]))
+        list(pool.map(lambda i: Client(token).add_units(units[i::4]), range(4)))
         editor.define("bushel", "1000-01-01", 2, "switch0")
         editor.define("bushel", "1000-01-02", 36, "litre")
         tail = pool.submit(load_tail)
@@ -76,7 +71,7 @@ def check_stopped_edits(token):
             # Meanwhile a reader mustn't see the edit, and another editor's has to be kept.
             time.sleep(0.2)
             assert bushel() == before, what
-            Client(token).call("POST", "/units", {"id": what, "name": what, "region": "Kent"}, 201)
+            Client(token).add_units([what])
         assert json.loads(refusal.result())["error"] == "over_cpu", refusal.result()
         assert bushel() == before, what
 
@@ -92,8 +87,7 @@ def check_accepted_edits(token):
 
 
 def main():
-    server = start_server()
-    try:
+    with Server() as server:
         token = log_in()
         timed("load", lambda: load(token))
         check_stopped_edits(token)
@@ -102,16 +96,12 @@ def main():
         saved = Client(token).define("bushel", "1800-01-01", 35, "litre")
         factors = [each["factor"] for each in json.loads(saved)["definitions"]]
         assert factors == ["2", "36", "35"], factors
-        server.kill()
-        server.wait()
-        server = start_server()
+        server.kill_and_restart()
         assert bushel()[0] == saved
         for unit in ["add", "correct", "withdraw", "move"]:
             Client().call("GET", f"/units/{unit}")
 
         check_accepted_edits(token)
-    finally:
-        server.kill()
 
 
 main()

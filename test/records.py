@@ -12,23 +12,18 @@ from concurrent.futures import ThreadPoolExecutor
 from fractions import Fraction
 
 sys.dont_write_bytecode = True
-from service import Client, log_in, start_server, timed
+from service import Client, Server, log_in, timed
 
 # Each amount in the tail reads it twice. That's 60 million links for a whole record, many times what
 # fits in the five seconds that it's allowed.
 TAIL = 3000
 
 
-def add_units(editor, units):
-    for unit in units:
-        editor.call("POST", "/units", {"id": unit, "name": unit, "region": "Kent"}, 201)
-
-
 def load(editor):
     """Four chains of five lead to the litre, and a pint is defined anew in each of 200 years."""
-    add_units(editor, ["litre", "metre", "pint"])
+    editor.add_units(["litre", "metre", "pint"])
     for chain in "wxyz":
-        add_units(editor, [f"{chain}{i}" for i in range(5)])
+        editor.add_units([f"{chain}{i}" for i in range(5)])
         for i in range(5):
             for start in ["1600-01-01", f"17{random.randrange(100):02}-{random.randrange(1, 13):02}-15"]:
                 factor = Fraction(random.randrange(1, 999), random.randrange(1, 999))
@@ -39,12 +34,12 @@ def load(editor):
 
     # Each of these is a length for one month of every other year.
     for i in range(4):
-        add_units(editor, [f"fickle{i}"])
+        editor.add_units([f"fickle{i}"])
         for year in range(1600, 1800, 2):
             editor.define(f"fickle{i}", f"{year}-0{2 * i + 1}-01", 2, "metre")
             editor.define(f"fickle{i}", f"{year}-0{2 * i + 2}-01", 2, "litre")
 
-    add_units(editor, [f"tail{i}" for i in range(TAIL + 1)])
+    editor.add_units([f"tail{i}" for i in range(TAIL + 1)])
     for i in range(TAIL):
         editor.define(f"tail{i}", "1000-01-01", 2, f"tail{i + 1}")
 
@@ -179,8 +174,7 @@ def check_races(editor):
 
 def main():
     random.seed(1)
-    server = start_server()
-    try:
+    with Server():
         token = log_in()
         timed("load", lambda: load(Client(token)))
         check_ordinary_record()
@@ -189,8 +183,6 @@ def main():
         check_costly_records()
         check_unknown_units()
         timed("races", lambda: check_races(Client(token)))
-    finally:
-        server.kill()
 
 
 main()

@@ -11,11 +11,35 @@ import time
 ADMIN = {"name": "admin", "password": "a long password"}
 
 
-def start_server(admin=ADMIN):
-    settings = dict(os.environ, ADMIN_NAME=admin["name"], ADMIN_PASSWORD=admin["password"])
-    server = subprocess.Popen([os.environ["PROGRAM"]], env=settings, stdout=subprocess.PIPE, stderr=open("log", "a"))
-    assert server.stdout.readline(), "the server didn't start"
-    return server
+class Server:
+    """Runs the program for as long as a `with` block lasts."""
+
+    def __init__(self, admin=ADMIN):
+        self.start(admin)
+
+    def __enter__(self):
+        return self
+
+    def __exit__(self, *failure):
+        self.kill()
+
+    def start(self, admin):
+        settings = dict(os.environ, ADMIN_NAME=admin["name"], ADMIN_PASSWORD=admin["password"])
+        with open("log", "a") as log:
+            self.process = subprocess.Popen([os.environ["PROGRAM"]], env=settings, stdout=subprocess.PIPE, stderr=log)
+        assert self.process.stdout.readline(), "the server didn't start"
+
+    def kill(self):
+        self.process.kill()
+        self.process.wait()
+
+    def kill_and_restart(self, admin=ADMIN):
+        self.kill()
+        self.start(admin)
+
+    def stop_cleanly(self):
+        self.process.terminate()
+        assert self.process.wait(30) == 0, "the server didn't stop cleanly"
 
 
 class Client:
@@ -34,6 +58,10 @@ class Client:
         text = reply.read().decode("utf-8-sig")
         assert reply.status == status, (method, path[:80], reply.status, text[:200])
         return text
+
+    def add_units(self, units, name=None, region="Kent"):
+        for unit in units:
+            self.call("POST", "/units", {"id": unit, "name": name or unit, "region": region}, 201)
 
     def define(self, unit, start, factor, of, status=200):
         body = {"factor": str(factor), "unit": of}
