@@ -5,7 +5,8 @@ import ../main
 import ../model { Name }
 import ./measures { add_measures }
 import ./service {
-  add_unit, credentials, define, definitions_of, log_in, restart_with_admin, with_server,
+  add_editor_named, add_unit, credentials, define, definitions_of, log_in, restart_with_admin,
+  with_server,
 }
 
 with scenarios
@@ -51,6 +52,31 @@ test "an editor whose new password is too short is told how long it has to be" {
     refusal = log_in("admin").post("/password", `{"old_password":"admin password","password":"x"}`)
     expect refusal.text_at("message")
       == "The password is too short. It needs at least 8 characters."
+  })
+}
+
+test "an editor outlasts the admin who added them, and can be added again with a new password" {
+  with_server(() => {
+    _ = add_editor_named("ann")
+    restart_with_admin("second")
+    second = log_in("second")
+    listed = second.get("/editors")
+    roles = List.filled_by(listed.int_at("editors.size"), i => {
+      "{listed.text_at("editors.{i}.name")} {listed.int_at("editors.{i}.role")}"
+    })
+
+    expect roles == ["admin 1", "ann 0", "second 2"]
+    expect second.delete("/editors/{id_of("admin")}").status() == 204
+    ann = log_in("ann")
+    expect add_unit(ann, "pied").status() == 201
+
+    renewed = `{"name":"ann","password":"another password"}`
+    expect second.delete("/editors/{id_of("ann")}").status() == 204
+    expect second.post("/editors", renewed).status() == 201
+    expect add_unit(ann, "pouce").status() == 401
+    expect anonymous().post("/login", credentials("ann")).status() == 401
+    expect anonymous().post("/login", renewed).status() == 200
+    expect anonymous().get("/units/pied").status() == 200
   })
 }
 

@@ -1,8 +1,8 @@
 // Converting one quantity, and the factors that are remembered for that.
 import tasks
-import server/scenarios { anonymous }
-import ./measures { add_measures, bushel_derived_at }
-import ./service { add_unit, convert, define, log_in, with_server, withdraw }
+import server/scenarios { anonymous, start, wait }
+import ./measures { add_french_measures, add_measures, bushel_derived_at }
+import ./service { add_unit, convert, define, log_in, size_on, with_server, withdraw }
 
 with scenarios
 
@@ -19,6 +19,22 @@ test "anyone converts a quantity as it stood on a day, and back again" {
       pints = convert(quantity, "bushel", "pint", "1900-01-01").text_at("quantity")
       expect convert(pints, "pint", "bushel", "1900-01-01").text_at("quantity") == quantity
     }
+  })
+}
+
+test "two units swap roles if the older is defined in the newer throughout" {
+  with_server(() => {
+    editor = log_in("admin")
+    add_french_measures(editor)
+    too_early = convert("1", "toise", "metre", "1799-12-09")
+    expect too_early.status() == 422 and too_early.text_at("error") == "unrelated"
+    expect size_on("1812-02-11", "toise", "metre") == "27000/13853"
+    expect size_on("1812-02-12", "toise", "metre") == "2"
+    expect size_on("1800-01-01", "metre", "ligne") == "55412/125"
+
+    looping = define(editor, "metre", "1799-12-10", "443.296", "ligne")
+    expect looping.status() == 409 and looping.text_at("error") == "loop"
+    expect looping.text_at("date") == "1799-12-10"
   })
 }
 
@@ -78,6 +94,19 @@ test "a factor is remembered, for other quantities and days, and through unrelat
     expect define(editor, "pint", "1800-01-01", "1", "bushel").status() == 409
     expect bushel_derived_at() == first
     expect convert("7", "bushel", "litre", "1825-12-31").text_at("derived_at") == first
+  })
+}
+
+test "a factor is worked out again after a restart" {
+  with_server(() => {
+    add_french_measures(log_in("admin"))
+    first = convert("1", "toise", "metre", "1820-01-01").text_at("derived_at")
+    wait(1m)
+    expect convert("1", "toise", "metre", "1820-01-01").text_at("derived_at") == first
+
+    start([])
+    again = convert("1", "toise", "metre", "1820-01-01")
+    expect again.text_at("derived_at") > first and again.text_at("quantity") == "2"
   })
 }
 

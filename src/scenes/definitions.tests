@@ -1,10 +1,10 @@
 // Adding, correcting and withdrawing definitions, and the start that names one in a path.
 import tasks
 import server/scenarios { Reply, TestClient, anonymous }
-import ./measures { add_measures, add_pint, add_units }
+import ./measures { add_french_measures, add_measures, add_pint, add_units }
 import ./service {
   add_unit, bad_field, convert, define, definitions_of, if_match, log_in, move, refused_edit,
-  restart_after_power_loss, with_server, withdraw,
+  restart_after_power_loss, unknown_field, with_server, withdraw,
 }
 
 with scenarios
@@ -40,6 +40,9 @@ test "a refused definition says why, and changes nothing" {
     for factor in ["0", "-2", "1/0", "two", "1" + "0".repeat(40)] {
       expect define(editor, "litre", "1700-01-01", factor, "pint").text_at("field") == "factor"
     }
+
+    noted = `{"factor":"2","unit":"pint","note":"a guess"}`
+    expect unknown_field(editor.put("/units/litre/definitions/1700-01-01", noted)) == "note"
 
     looping = define(editor, "litre", "1700-01-01", "1/36", "bushel")
     expect looping.status() == 409 and looping.text_at("error") == "loop"
@@ -163,6 +166,17 @@ test "an editor whose start isn't a day is shown how to write one" {
     missing = withdraw(editor, "pint", "1750-01-01")
     expect missing.status() == 404 and missing.text_at("error") == "not_found"
     expect definitions_of("pint").body == before
+  })
+}
+
+test "a start with a bare slash is no route's, and one with a control character is an odd path" {
+  with_server(() => {
+    editor = log_in("admin")
+    add_french_measures(editor)
+    slashed = define(editor, "toise", "1812/02/12", "2", "metre")
+    expect slashed.status() == 404 and slashed.text_at("error") == "no_route"
+    odd = define(editor, "toise", "1812-02-12%0A", "2", "metre")
+    expect odd.status() == 400 and odd.text_at("error") == "odd_path"
   })
 }
 

@@ -31,6 +31,15 @@ pub fn add_tithe_measures(editor: TestClient) {
   expect define(editor, "quarter", "1600-01-01", "8", "bushel").status() == 200
 }
 
+// The metre was first fixed in lignes and later the toise in metres, but here the toise is defined
+// in the metre throughout.
+pub fn add_french_measures(editor: TestClient) {
+  add_units(editor, ["toise", "ligne", "metre"])
+  expect define(editor, "ligne", "1668-01-01", "1/864", "toise").status() == 200
+  expect define(editor, "toise", "1799-12-10", "27000/13853", "metre").status() == 200
+  expect define(editor, "toise", "1812-02-12", "2", "metre").status() == 200
+}
+
 // Returns when the factor from bushels to litres in 1810 was worked out. It goes by way of the
 // pint.
 pub fn bushel_derived_at() -> Text {

@@ -2,9 +2,9 @@
 import json
 import tasks
 import server/scenarios { anonymous }
-import ./measures { add_pint, add_tithe_measures }
+import ./measures { add_french_measures, add_pint, add_tithe_measures }
 import ./record_calls { convert_record, entry, number_at, readings_at, total_of }
-import ./service { bad_field, define, log_in, with_server }
+import ./service { bad_field, define, log_in, unknown_field, with_server }
 
 with scenarios
 
@@ -41,6 +41,21 @@ test "an entry has a reading for each set of definitions, and the total has thei
       "1825-05-01 1825-06-01: 1375/1136 (1.21) bushel@1696 peck@1600 pint@1825",
     ]
     expect total_of(bushels) == "1375/1136 (1.21) to 5/4 (1.25) without []"
+  })
+}
+
+test "1811-12 is a month, and 1811/1812 is two years" {
+  with_server(() => {
+    add_french_measures(log_in("admin"))
+    expect readings_at(convert_record("metre", [entry("1811-12", "1 toise")]), 0)
+      == ["1811-12-01 1812-01-01: 27000/13853 (1.95) toise@1799"]
+
+    years = convert_record("metre", [entry("1811/1812", "1 toise")])
+    expect readings_at(years, 0) == [
+      "1811-01-01 1812-02-12: 27000/13853 (1.95) toise@1799",
+      "1812-02-12 1813-01-01: 2 (2.00) toise@1812",
+    ]
+    expect total_of(years) == "27000/13853 (1.95) to 2 (2.00) without []"
   })
 }
 
@@ -82,6 +97,18 @@ test "an entry that can't be converted says why and when, and the rest are still
       expect readings_at(unknown, 0) == ["1700-01-01 1701-01-01: unknown_unit {unit}"]
       expect total_of(unknown) == "0 (0.00) to 0 (0.00) without [1]"
     }
+  })
+}
+
+test "an amount of 0 still needs its definitions, and lists them" {
+  with_server(() => {
+    add_french_measures(log_in("admin"))
+    expect readings_at(convert_record("metre", [entry("1820", "0 toise")]), 0)
+      == ["1820-01-01 1821-01-01: 0 (0.00) toise@1812"]
+
+    too_early = convert_record("metre", [entry("1790", "0 toise")])
+    expect readings_at(too_early, 0) == ["1790-01-01 1791-01-01: unrelated toise"]
+    expect too_early.json_at("total.left_out") == "[1]"
   })
 }
 
@@ -221,6 +248,23 @@ test "a refused record names the part that's wrong" {
     unknown = convert_record("gallon", [sound])
     expect unknown.status() == 422 and unknown.text_at("error") == "unknown_unit"
     expect unknown.text_at("field") == "to"
+  })
+}
+
+test "a record can't have an unknown field" {
+  with_server(() => {
+    add_french_measures(log_in("admin"))
+    noted = `{"date":"1820","amounts":[{"quantity":"1","unit":"toise"}],"note":"a wall"}`
+    expect unknown_field(convert_record("metre", [noted])) == "entries[0].note"
+  })
+}
+
+test "a quantity's digits are counted in lowest terms" {
+  with_server(() => {
+    add_french_measures(log_in("admin"))
+    ten = "1{"0".repeat(45)}/1{"0".repeat(44)}"
+    expect readings_at(convert_record("metre", [entry("1820", "{ten} toise")]), 0)
+      == ["1820-01-01 1821-01-01: 20 (20.00) toise@1812"]
   })
 }
 

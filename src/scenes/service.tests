@@ -69,6 +69,12 @@ pub fn bad_field(reply: Reply) -> Text {
   reply.text_at("field")
 }
 
+// The field that a request is refused for having.
+pub fn unknown_field(reply: Reply) -> Text {
+  expect reply.status() == 400 and reply.text_at("error") == "unknown_name"
+  reply.text_at("field")
+}
+
 // Sends an edit that's to be refused, and expects the unit's definitions to stay as they were, in
 // memory and on the disk.
 pub fn refused_edit(id: Str, send: fn() -> Reply) -> Reply {

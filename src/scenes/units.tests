@@ -1,7 +1,10 @@
 // Adding, listing and renaming units.
+import json
 import server/scenarios { anonymous }
 import ./measures { add_units }
-import ./service { add_unit, log_in, restart_after_power_loss, with_server }
+import ./service {
+  add_unit, bad_field, log_in, restart_after_power_loss, unknown_field, with_server,
+}
 
 with scenarios
 
@@ -27,6 +30,14 @@ test "a unit needs an editor, a plain id and a name" {
   })
 }
 
+test "a unit can't have an unknown field" {
+  with_server(() => {
+    noted = `{"id":"pied","name":"Pied du roi","region":"Paris","note":"a sixth of a toise"}`
+    expect unknown_field(log_in("admin").post("/units", noted)) == "note"
+    expect anonymous().get("/units/pied").status() == 404
+  })
+}
+
 test "anyone can list the units, a page at a time" {
   with_server(() => {
     editor = log_in("admin")
@@ -37,6 +48,15 @@ test "anyone can list the units, a page at a time" {
     expect first.text_at("units.0.id") == "bushel" and first.text_at("units.1.id") == "litre"
     second = anonymous().get("/units?limit=2&cursor={first.text_at("next")}")
     expect second.body == `{"units":[{"id":"pint","name":"pint","region":"Kent"}],"next":null}`
+  })
+}
+
+test "a page has 1 to 200 units" {
+  with_server(() => {
+    expect anonymous().get("/units?limit=200").status() == 200
+    for limit in [0, 201] {
+      expect bad_field(anonymous().get("/units?limit={limit}")) == "limit"
+    }
   })
 }
 
@@ -52,5 +72,20 @@ test "an editor corrects a unit's name and region" {
     expect editor.put("/units/pint", labels).status() == 200
     shown = anonymous().get("/units/pint")
     expect shown.text_at("name") == "Scots pint" and shown.text_at("region") == "Stirling"
+  })
+}
+
+fn labels_named(name: Str) -> Text {
+  json.object().put("name", name).put("region", "Paris").finish()
+}
+
+test "a name has at most 200 characters, and a body at most 65,536 bytes" {
+  with_server(() => {
+    editor = log_in("admin")
+    add_units(editor, ["toise"])
+    expect editor.put("/units/toise", labels_named("é".repeat(200))).status() == 200
+    expect bad_field(editor.put("/units/toise", labels_named("é".repeat(201)))) == "name"
+    expect editor.put("/units/toise", labels_named("Toise").pad_end(65_536)).status() == 200
+    expect editor.put("/units/toise", labels_named("Toise").pad_end(65_537)).status() == 413
   })
 }
