@@ -1,13 +1,12 @@
-import ./editing
-import ./samples { date, definition, undefined_units }
+import ./samples { date, put_definition, undefined_units }
 
 fn measures() -> Units {
   var made = undefined_units(["bushel", "gallon", "gill", "pint", "litre"])
-  editing.define(edit made, "bushel", definition("1696-03-25", "64", "pint"))
-  editing.define(edit made, "bushel", definition("1826-01-01", "8", "gallon"))
-  editing.define(edit made, "gallon", definition("1826-01-01", "9/2", "litre"))
-  editing.define(edit made, "gill", definition("1600-01-01", "1/4", "pint"))
-  editing.define(edit made, "pint", definition("1800-01-01", "11/20", "litre"))
+  put_definition(edit made, "bushel", "1696-03-25", "64", "pint")
+  put_definition(edit made, "bushel", "1826-01-01", "8", "gallon")
+  put_definition(edit made, "gallon", "1826-01-01", "9/2", "litre")
+  put_definition(edit made, "gill", "1600-01-01", "1/4", "pint")
+  put_definition(edit made, "pint", "1800-01-01", "11/20", "litre")
   made
 }
 
@@ -40,7 +39,7 @@ test "a connection has at most 100 definitions, however long the whole chain is"
   var line = undefined_units(["u0"])
   for i in 1..=150 {
     line.insert("u{i}", units.Unit { name: "A unit", region: "Kent" })
-    editing.define(edit line, "u{i}", definition("1700-01-01", "2", "u{i - 1}"))
+    put_definition(edit line, "u{i}", "1700-01-01", "2", "u{i - 1}")
   }
 
   day = date("1700-01-01")

@@ -4,7 +4,7 @@ import json { Json }
 import time { Date }
 import server/http { Anyone, Request, Response, SignedIn, WithSlashes }
 import server/verbs { Verbs }
-import ./editing { Refusal }
+import ./editing { EditRefusal }
 import ./history { Definition, Factor, History, max_definitions }
 import ./ratio
 import ./state { database, State }
@@ -181,10 +181,10 @@ fn withdraw(editor: SignedIn<Text>, request: Request, id: Str, start: WithSlashe
   })
 }
 
-fn to_error(refusal: Refusal) -> error.Error {
+fn to_error(refusal: EditRefusal) -> error.Error {
   match refusal {
     :no_such_unit => error.not_found("No unit has that id.")
-    :changed => error.new(
+    :stale_tag => error.new(
       412,
       "If-Match doesn't have the current ETag of the unit's definitions. Read them again.",
       code: "precondition_failed",

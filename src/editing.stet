@@ -6,9 +6,9 @@ import ./loops { has_no_loops }
 import ./tags { Condition }
 import ./units { Unit, Units, has_sound_definitions }
 
-pub type Refusal =
+pub type EditRefusal =
   | no_such_unit
-  | changed
+  | stale_tag
   | no_such_definition
   | unknown_reference
   | too_many_definitions
@@ -43,57 +43,57 @@ spec fn is_full(history: History, start: Date) -> Bool {
 }
 
 // Adds a definition to the unit `id`, or corrects the one that has the same start.
-pub fn define(edit units: Units, id: Str, definition: Definition, condition: Condition = :always) {
+pub fn define(edit units: Units, id: Str, definition: Definition, condition: Condition) {
   proved require definition.factor.is_lowest()
   claim if has_sound_definitions(old units) { has_sound_definitions(units) }
   claim if succeeds and has_no_loops(old units) { has_no_loops(units) }
-  claim if fails Refusal.loops_on(day) { loops.first_loops_on(old units, units, id, day) }
+  claim if fails EditRefusal.loops_on(day) { loops.first_loops_on(old units, units, id, day) }
   claim if (old units).row(id) is some(was) {
     if not condition.holds(id, was.history) {
-      fails Refusal.changed and identical(units, old units)
+      fails EditRefusal.stale_tag and identical(units, old units)
     } else if (old units).row(definition.unit) is none {
-      fails Refusal.unknown_reference
+      fails EditRefusal.unknown_reference
     } else if is_full(was.history, definition.start) {
-      fails Refusal.too_many_definitions
+      fails EditRefusal.too_many_definitions
     } else {
-      (succeeds or fails Refusal.loops_on(_))
+      (succeeds or fails EditRefusal.loops_on(_))
         and only_edits(old units, units, id, definition.start)
         and units.row(id) is some(now)
         and now.history.definitions.has(definition)
     }
   } else {
-    fails Refusal.no_such_unit
+    fails EditRefusal.no_such_unit
   }
 
   unit = unit_to_edit(units, id, condition)
-  if not units.has(definition.unit) { fail Refusal.unknown_reference }
+  if not units.has(definition.unit) { fail EditRefusal.unknown_reference }
   revised = unit.history.with_definition(definition)
-  if revised.definitions.size > max_definitions { fail Refusal.too_many_definitions }
+  if revised.definitions.size > max_definitions { fail EditRefusal.too_many_definitions }
   put_without_loops(edit units, id, Unit { ..unit, history: revised })
 }
 
 // Removes a definition. That can make a loop too, since its predecessor then covers more days.
-pub fn withdraw(edit units: Units, id: Str, start: Date, condition: Condition = :always) {
+pub fn withdraw(edit units: Units, id: Str, start: Date, condition: Condition) {
   claim if has_sound_definitions(old units) { has_sound_definitions(units) }
   claim if succeeds and has_no_loops(old units) { has_no_loops(units) }
-  claim if fails Refusal.loops_on(day) { loops.first_loops_on(old units, units, id, day) }
+  claim if fails EditRefusal.loops_on(day) { loops.first_loops_on(old units, units, id, day) }
   claim if (old units).row(id) is some(was) {
     if not condition.holds(id, was.history) {
-      fails Refusal.changed and identical(units, old units)
+      fails EditRefusal.stale_tag and identical(units, old units)
     } else if not was.history.starts_on(start) {
-      fails Refusal.no_such_definition
+      fails EditRefusal.no_such_definition
     } else {
-      (succeeds or fails Refusal.loops_on(_))
+      (succeeds or fails EditRefusal.loops_on(_))
         and only_edits(old units, units, id, start)
         and units.row(id) is some(now)
         and not now.history.starts_on(start)
     }
   } else {
-    fails Refusal.no_such_unit
+    fails EditRefusal.no_such_unit
   }
 
   unit = unit_to_edit(units, id, condition)
-  if not unit.history.has_start(start) { fail Refusal.no_such_definition }
+  if not unit.history.has_start(start) { fail EditRefusal.no_such_definition }
   revised = unit.history.without_definition(start)
   put_without_loops(edit units, id, Unit { ..unit, history: revised })
 }
@@ -101,43 +101,38 @@ pub fn withdraw(edit units: Units, id: Str, start: Date, condition: Condition = 
 // Gives a definition another start. That can make a loop on the days that it gains, or on those
 // that it leaves to another. Only the finished move is searched, since half of one may loop when
 // the whole doesn't.
-pub fn move(
-  edit units: Units,
-  id: Str,
-  start: Date,
-  new_start: Date,
-  condition: Condition = :always,
-) {
+pub fn move(edit units: Units, id: Str, start: Date, new_start: Date, condition: Condition) {
   claim if has_sound_definitions(old units) { has_sound_definitions(units) }
   claim if succeeds and has_no_loops(old units) { has_no_loops(units) }
-  claim if fails Refusal.loops_on(day) { loops.first_loops_on(old units, units, id, day) }
+  claim if fails EditRefusal.loops_on(day) { loops.first_loops_on(old units, units, id, day) }
   claim if (old units).row(id) is some(was) {
     if not condition.holds(id, was.history) {
-      fails Refusal.changed and identical(units, old units)
+      fails EditRefusal.stale_tag and identical(units, old units)
     } else if not was.history.starts_on(start) {
-      fails Refusal.no_such_definition
+      fails EditRefusal.no_such_definition
     } else if new_start == start {
       succeeds and identical(units, old units)
     } else if was.history.starts_on(new_start) {
-      fails Refusal.start_taken
+      fails EditRefusal.start_taken
     } else {
-      (succeeds or fails Refusal.loops_on(_)) and only_moves(old units, units, id, start, new_start)
+      (succeeds or fails EditRefusal.loops_on(_))
+        and only_moves(old units, units, id, start, new_start)
     }
   } else {
-    fails Refusal.no_such_unit
+    fails EditRefusal.no_such_unit
   }
 
   unit = unit_to_edit(units, id, condition)
-  if not unit.history.has_start(start) { fail Refusal.no_such_definition }
+  if not unit.history.has_start(start) { fail EditRefusal.no_such_definition }
   if new_start == start { return }
-  if unit.history.has_start(new_start) { fail Refusal.start_taken }
+  if unit.history.has_start(new_start) { fail EditRefusal.start_taken }
   revised = unit.history.with_start_moved(start, new_start)
   put_without_loops(edit units, id, Unit { ..unit, history: revised })
 }
 
 fn unit_to_edit(units: Units, id: Str, condition: Condition) -> Unit {
-  unit = units.get(id) else fail Refusal.no_such_unit
-  if not condition.holds(id, unit.history) { fail Refusal.changed }
+  unit = units.get(id) else fail EditRefusal.no_such_unit
+  if not condition.holds(id, unit.history) { fail EditRefusal.stale_tag }
   unit
 }
 
@@ -148,7 +143,7 @@ fn put_without_loops(edit units: Units, id: Str, take unit: Unit) {
 
   // An edit is only refused for a day on which it really makes a loop.
   claim succeeds
-    or (fails Refusal.loops_on(day) and loops.first_loops_on(old units, units, id, day))
+    or (fails EditRefusal.loops_on(day) and loops.first_loops_on(old units, units, id, day))
 
   // It doesn't pay for searching a day on which the unit is defined in the same unit as before.
   claim before loops.follow_chain(searched, _, day) {
@@ -158,7 +153,7 @@ fn put_without_loops(edit units: Units, id: Str, take unit: Unit) {
   was = copy units
   units.put(id, unit)
   proof loops.new_loop_has_new_link(was, units, id)
-  if loops.first_new_loop(was, units, id) is some(day) { fail Refusal.loops_on(day) }
+  if loops.first_new_loop(was, units, id) is some(day) { fail EditRefusal.loops_on(day) }
   prove if has_no_loops(was) { has_no_loops(units) } by {
     loops.new_loop_has_edited_unit(was, units, id)
   }

@@ -1,14 +1,13 @@
-import ./editing
-import ./samples { date, definition, number, undefined_units }
+import ./samples { date, definition, number, put_definition, undefined_units }
 
 fn measures() -> Units {
   var made = undefined_units(["bushel", "peck", "pint", "litre", "ell", "yard", "foot"])
-  editing.define(edit made, "bushel", definition("1696-03-25", "4", "peck"))
-  editing.define(edit made, "peck", definition("1600-01-01", "16", "pint"))
-  editing.define(edit made, "pint", definition("1600-01-01", "0.55", "litre"))
-  editing.define(edit made, "pint", definition("1825-05-01", "0.568", "litre"))
-  editing.define(edit made, "ell", definition("1600-01-01", "5/4", "yard"))
-  editing.define(edit made, "ell", definition("1700-01-01", "15/4", "foot"))
+  put_definition(edit made, "bushel", "1696-03-25", "4", "peck")
+  put_definition(edit made, "peck", "1600-01-01", "16", "pint")
+  put_definition(edit made, "pint", "1600-01-01", "0.55", "litre")
+  put_definition(edit made, "pint", "1825-05-01", "0.568", "litre")
+  put_definition(edit made, "ell", "1600-01-01", "5/4", "yard")
+  put_definition(edit made, "ell", "1700-01-01", "15/4", "foot")
   made
 }
 
@@ -41,7 +40,7 @@ test "a definition beyond where the chains meet is neither cited nor ends a read
 
 test "a new definition ends a reading, even if it has the same value" {
   var units = measures()
-  editing.define(edit units, "peck", definition("1712-07-01", "16", "pint"))
+  put_definition(edit units, "peck", "1712-07-01", "16", "pint")
   expect reading_of(units, ["peck"], "pint", "1712").span.until == date("1712-07-01")
 }
 
@@ -66,7 +65,7 @@ test "a refusal ends when an earlier amount stops converting" {
 
 test "a refusal ends when the far end of the other unit's chain is defined" {
   var units = measures()
-  editing.define(edit units, "litre", definition("1900-01-01", "1/28", "foot"))
+  put_definition(edit units, "litre", "1900-01-01", "1/28", "foot")
   expect reading_of(units, ["ell"], "bushel", "1500/9999").span.until == date("1900-01-01")
 }
 
@@ -74,11 +73,11 @@ test "units that are too far apart are refused until their chains part, or are c
   var line = undefined_units(["u0", "apart"])
   for i in 1..=101 {
     line.insert("u{i}", units.Unit { name: "A unit", region: "Kent" })
-    editing.define(edit line, "u{i}", definition("1700-01-01", "2", "u{i - 1}"))
+    put_definition(edit line, "u{i}", "1700-01-01", "2", "u{i - 1}")
   }
 
-  editing.define(edit line, "u50", definition("1750-01-01", "3", "u49"))
-  editing.define(edit line, "u50", definition("1800-01-01", "4", each("apart", "u48")))
+  put_definition(edit line, "u50", "1750-01-01", "3", "u49")
+  put_definition(edit line, "u50", "1800-01-01", "4", each("apart", "u48"))
   reading = reading_of(line, ["u101"], "u0", "1700/1900")
   expect reading.outcome == :refused(Refusal { at: 0, reason: :too_far })
   expect reading.span.until == date("1800-01-01")

@@ -1,13 +1,12 @@
-import ./editing
-import ./samples { date, definition, number, undefined_units }
+import ./samples { date, number, put_definition, undefined_units }
 import ./units { Unit }
 
 // The pint grows in 1825 and shrinks in 1850.
 fn measures() -> Units {
   var made = undefined_units(["peck", "pint", "litre"])
-  editing.define(edit made, "peck", definition("1700-01-01", "16", "pint"))
+  put_definition(edit made, "peck", "1700-01-01", "16", "pint")
   for (start, factor) in [("1600-01-01", "1/2"), ("1825-01-01", "3/4"), ("1850-01-01", "1/4")] {
-    editing.define(edit made, "pint", definition(start, factor, "litre"))
+    put_definition(edit made, "pint", start, factor, "litre")
   }
 
   made
@@ -53,7 +52,7 @@ test "the total's unit has changed even if a new definition kept its size" {
   units.insert("gill", Unit { name: "Gill", region: "Kent" })
   (id, factor, unit) =
     each(("peck", "16", "pint"), ("pint", "1/2", "litre"), ("litre", "7", "gill"))
-  editing.define(edit units, id, definition("1800-12-31", factor, unit))
+  put_definition(edit units, id, "1800-12-31", factor, unit)
   expect convert(units, entries, "peck").total.unit_changed
 }
 
