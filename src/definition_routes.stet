@@ -56,6 +56,18 @@ fn parse_start(start: WithSlashes) -> Date {
   )
 }
 
+// Every edit is made here, in one change to the store and on the editor's condition.
+fn write_edit(
+  editor: SignedIn<Text>,
+  request: Request,
+  make_edit: fn(edit State, Condition) -> Response fails EditRefusal | error.Error,
+) -> Response {
+  condition = condition_of(request)
+  database.write(request, editor, (state, _) => {
+    make_edit(edit state, condition) catch EditRefusal(refusal) { fail to_error(refusal) }
+  })
+}
+
 data NewDefinition is Json { factor: Text, unit: UnitId }
 
 fn define(
@@ -66,7 +78,7 @@ fn define(
   wanted: http.Later<NewDefinition>,
 ) -> Response {
   // The edit is to the unit and the day that were asked for, and on the editor's condition.
-  claim before save_definition(_, unit, day, written, given) {
+  claim before define_as_written(_, unit, day, written, given) {
     unit == id
       and day == parse_start(start)
       and written == wanted.read()
@@ -75,14 +87,13 @@ fn define(
 
   start_day = parse_start(start)
   new = wanted.read()
-  condition = condition_of(request)
-  database.write(request, editor, (state, _) => {
-    save_definition(edit state.units, id, start_day, new, condition)
+  write_edit(editor, request, (state, condition) => {
+    define_as_written(edit state.units, id, start_day, new, condition)
     history_response(state, id)
   })
 }
 
-fn save_definition(
+fn define_as_written(
   edit units: Units,
   id: Str,
   start: Date,
@@ -110,12 +121,28 @@ fn save_definition(
   )
 
   definition = Definition { start, factor, unit: new.unit }
-  editing.define(edit units, id, definition, condition) catch refusal { fail to_error(refusal) }
+  editing.define(edit units, id, definition, condition)
 }
 
 fn parse_factor(text: Str) -> Factor? { Factor.of(try ratio.parse(text)) }
 
 data NewStart is Json { start: Date }
+
+// The library's refusal wouldn't name `start` if the body were empty, or had the day under another
+// name. Nor does it always tell whether the day was right, so only then is `body` looked at.
+fn read_new_start(body: http.Body, wanted: http.Later<NewStart>) -> Date {
+  new = wanted.read() catch failure {
+    _ = error.check_field(
+      "start",
+      json.try_decode<NewStart>(body.bytes.utf8_lossy()),
+      "must be a day, such as 1826-01-01",
+    )
+
+    fail failure
+  }
+
+  new.start
+}
 
 fn move(
   editor: SignedIn<Text>,
@@ -125,42 +152,17 @@ fn move(
   body: http.Body,
   wanted: http.Later<NewStart>,
 ) -> Response {
-  claim before save_move(_, _, unit, day, new_day) {
+  claim before editing.move(_, unit, day, new_day, given) {
     unit == id
       and day == parse_start(start)
-      and last http.Later<NewStart>.read returned sent
-      and new_day == sent.start
+      and new_day == wanted.read().start
+      and given == condition_of(request)
   }
 
   start_day = parse_start(start)
-
-  // The library wouldn't name `start` if the body were empty, or had the day under another name.
-  _ = error.check_field(
-    "start",
-    json.try_decode<NewStart>(body.bytes.utf8_lossy()),
-    "must be a day, such as 1826-01-01",
-  )
-
-  save_move(editor, request, id, start_day, wanted.read().start)
-}
-
-fn save_move(
-  editor: SignedIn<Text>,
-  request: Request,
-  id: Str,
-  start: Date,
-  new_start: Date,
-) -> Response {
-  claim before editing.move(_, unit, day, new_day, given) {
-    unit == id and day == start and new_day == new_start and given == condition_of(request)
-  }
-
-  condition = condition_of(request)
-  database.write(request, editor, (state, _) => {
-    editing.move(edit state.units, id, start, new_start, condition) catch refusal {
-      fail to_error(refusal)
-    }
-
+  new_start = read_new_start(body, wanted)
+  write_edit(editor, request, (state, condition) => {
+    editing.move(edit state.units, id, start_day, new_start, condition)
     history_response(state, id)
   })
 }
@@ -171,12 +173,8 @@ fn withdraw(editor: SignedIn<Text>, request: Request, id: Str, start: WithSlashe
   }
 
   start_day = parse_start(start)
-  condition = condition_of(request)
-  database.write(request, editor, (state, _) => {
-    editing.withdraw(edit state.units, id, start_day, condition) catch refusal {
-      fail to_error(refusal)
-    }
-
+  write_edit(editor, request, (state, condition) => {
+    editing.withdraw(edit state.units, id, start_day, condition)
     http.empty(204)
   })
 }

@@ -5,7 +5,7 @@ import ./measures { add_measures, add_pint, add_tithe_measures, add_units, bushe
 import ./record_calls { convert_record, entry, readings_at }
 import ./service {
   bad_field, convert, define, definitions_of, log_in, move, refused_edit, restart_after_power_loss,
-  sheet_header, size_on, with_server,
+  sheet_header, size_on, unknown_field, with_server,
 }
 
 with scenarios
@@ -125,6 +125,19 @@ test "a mistaken move says why, and changes nothing" {
 
     expect move(anonymous(), "pint", "1700-01-01", "1702-01-01").status() == 401
     expect definitions_of("pint").body == before
+  })
+}
+
+test "a move's body is refused for its start, however much else is wrong with it" {
+  with_server(() => {
+    editor = log_in("admin")
+    add_pint(editor)
+    path = "/units/pint/definitions/1600-01-01"
+
+    // The library only lists a body's first 100 faults.
+    others = List.filled_by(150, i => "\"note{i}\":1").join(",")
+    expect bad_field(editor.patch(path, "\{{others},\"start\":\"1701\"}")) == "start"
+    expect unknown_field(editor.patch(path, "\{{others},\"start\":\"1701-01-01\"}")) == "note0"
   })
 }
 
