@@ -3,9 +3,10 @@ part proofs/chains
 
 import json { Json }
 import time { Date }
-import ./history { Definition, Factor, is_within }
+import ./history { Definition, Factor }
 import ./loops { Length, reached }
 import ./ratio { Positive, Ratio }
+import ./spans { End, earlier, is_within }
 import ./units { Units, has_sound_definitions }
 
 // With `max_factor_digits`, this keeps a derived factor's terms within `ratio.max_digits`.
@@ -130,7 +131,7 @@ pub fn connect(units: Units, from: Text, to: Text, day: Date) -> Connection {
 
 // The first day after `day` on which either unit's chain changes course. Until then, `connect`
 // refuses them for the same reason as on `day`, or not at all.
-pub fn next_relink(units: Units, from: Text, to: Text, day: Date) -> Date? {
+pub fn next_relink(units: Units, from: Text, to: Text, day: Date) -> End {
   claim is_within(day, day, result)
   claim every other: Date {
     if is_within(other, day, result) {
@@ -139,7 +140,7 @@ pub fn next_relink(units: Units, from: Text, to: Text, day: Date) -> Date? {
   }
 
   if not units.has(from) or not units.has(to) { return none }
-  loops.earlier(loops.next_relink(units, from, day), loops.next_relink(units, to, day))
+  earlier(loops.next_relink(units, from, day), loops.next_relink(units, to, day))
 }
 
 // The definition that the chain from `id` has after this many others, unless it ends sooner.
@@ -157,7 +158,7 @@ pub spec fn has_same_chain(units: Units, id: Text, day: Date, other: Date) -> Bo
 
 // The first day after `day` on which the chain from `id` has another list of definitions. It never
 // gets the old list back, since a definition that has been superseded stays so.
-pub fn next_redefinition(units: Units, id: Text, day: Date) -> Date? {
+pub fn next_redefinition(units: Units, id: Text, day: Date) -> End {
   claim every other: Date {
     if day <= other {
       is_within(other, day, result) == has_same_chain(units, id, day, other)
@@ -176,7 +177,7 @@ pub fn next_redefinition(units: Units, id: Text, day: Date) -> Date? {
       }
     }
 
-    next = loops.earlier(next, next_start(units, step.unit, day))
+    next = earlier(next, next_start(units, step.unit, day))
   }
 
   prove every other: Date {
@@ -189,14 +190,14 @@ pub fn next_redefinition(units: Units, id: Text, day: Date) -> Date? {
   next
 }
 
-fn next_start(units: Units, id: Text, day: Date) -> Date? {
+fn next_start(units: Units, id: Text, day: Date) -> End {
   claim every other: Date {
     if day <= other {
       is_within(other, day, result) == (in_force(units, id, other) == in_force(units, id, day))
     }
   }
 
-  found = units.read<Date?>(id, unit => unit.history.next_start(day))
+  found = units.read<End>(id, unit => unit.history.next_start(day))
   found else panic("a chain only has stored units")
 }
 

@@ -4,6 +4,7 @@ part proofs/history
 import time { Date }
 import server/store
 import ./ratio { Ratio }
+import ./spans { End, is_within }
 
 pub const max_definitions = 200
 pub const max_factor_digits = 40
@@ -49,7 +50,7 @@ pub fn History.in_force(self, day: Date) -> read Definition? {
 }
 
 // The first day after `day` on which a definition starts. The one in force on `day` ends there.
-pub fn History.next_start(self, day: Date) -> Date? {
+pub fn History.next_start(self, day: Date) -> End {
   claim if result is some(next) { day < next and @starts_on(next) }
   claim every other in @definitions {
     not (day < other.start and is_within(other.start, day, result))
@@ -58,13 +59,8 @@ pub fn History.next_start(self, day: Date) -> Date? {
   @definitions.get(@count_started(day))?.start
 }
 
-// Whether `day` is from `start` up to but not including `end`, where none stands for never.
-pub spec fn is_within(day: Date, start: Date, end: Date?) -> Bool {
-  start <= day and if end is some(last) { day < last }
-}
-
 // The first day after `day` on which the unit comes to be defined in a different unit.
-pub fn History.next_relink(self, day: Date) -> Date? {
+pub fn History.next_relink(self, day: Date) -> End {
   claim if result is some(next) { day < next }
   claim every later: Date {
     if is_within(later, day, result) { @in_force(later)?.unit == @in_force(day)?.unit }

@@ -2,7 +2,7 @@
 part proofs/loops
 
 import time { Date }
-import ./history { is_within }
+import ./spans { End, earlier, is_within }
 import ./units { Units }
 
 const first_day = Date { year: 0, month: 1, day: 1 }
@@ -90,7 +90,7 @@ pub spec fn has_same_course(units: Units, id: Text, day: Date, other: Date) -> B
 }
 
 // The first day after `day` on which the chain from `id` goes through other units.
-pub fn next_relink(units: Units, id: Text, day: Date) -> Date? {
+pub fn next_relink(units: Units, id: Text, day: Date) -> End {
   claim is_within(day, day, result)
   claim every other: Date {
     if is_within(other, day, result) { has_same_course(units, id, day, other) }
@@ -100,8 +100,8 @@ pub fn next_relink(units: Units, id: Text, day: Date) -> Date? {
   change
 }
 
-// `clear_until` has the day on which the chain next changes, or none if it never does.
-type Outcome = loops | clear_until(Date?)
+// `clear_until` has the day on which the chain next changes.
+type Outcome = loops | clear_until(End)
 
 fn follow_chain(units: Units, origin: Text, day: Date) -> Outcome {
   claim if result is :loops { loops_back(units, origin, day) }
@@ -117,7 +117,7 @@ fn follow_chain(units: Units, origin: Text, day: Date) -> Outcome {
     }
   }
 
-  var current: Text = origin, change: Date? = none
+  var current: Text = origin, change: End = none
   spec var steps = 0
   loop {
     invariant steps >= 0 and is_within(day, day, change)
@@ -159,7 +159,7 @@ fn follow_chain(units: Units, origin: Text, day: Date) -> Outcome {
 }
 
 // The unit that another is defined in, if any, and the day on which that changes.
-data Link { unit: Text?, until: Date? }
+data Link { unit: Text?, until: End }
 
 fn link_from(units: Units, id: Text, day: Date) -> Link {
   claim is_within(day, day, result.until)
@@ -172,11 +172,4 @@ fn link_from(units: Units, id: Text, day: Date) -> Link {
   })
 
   link else panic("a chain only has stored units")
-}
-
-// None stands for never.
-pub fn earlier(a: Date?, b: Date?) -> Date? {
-  first = a else return b
-  second = b else return a
-  if first < second { first } else { second }
 }

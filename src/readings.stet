@@ -3,10 +3,9 @@ part proofs/readings
 
 import time { Date }
 import ./chains { Connection, NoConnection, Step, denominators, numerators }
-import ./history { Definition, is_within }
-import ./loops { earlier }
+import ./history { Definition }
 import ./ratio { Fraction, Ratio }
-import ./spans { Span }
+import ./spans { End, Span, earlier, is_within }
 import ./units { Units }
 
 pub data Amount { quantity: Ratio, unit: Text }
@@ -122,7 +121,7 @@ fn add_units(edit ids: Set<Text>, steps: [Step]) {
 }
 
 // Returns the units' definitions on `day`, and the first day on which one of them is superseded.
-fn cite(units: Units, ids: [Text], day: Date) -> (List<Citation>, Date?) {
+fn cite(units: Units, ids: [Text], day: Date) -> (List<Citation>, End) {
   claim result.0.size == ids.size and every i in 0..ids.size { result.0[i].id == ids[i] }
   claim is_within(day, day, result.1)
   claim every other: Date {
@@ -131,7 +130,7 @@ fn cite(units: Units, ids: [Text], day: Date) -> (List<Citation>, Date?) {
 
   claim if result.1 is some(end) { not are_in_force(units, result.0, end) }
 
-  var citations = List<Citation>(), superseded: Date? = none
+  var citations = List<Citation>(), superseded: End = none
   for at, id in ids {
     invariant citations.size == at and every i in 0..at { citations[i].id == ids[i] }
     invariant is_within(day, day, superseded)
@@ -150,7 +149,7 @@ fn cite(units: Units, ids: [Text], day: Date) -> (List<Citation>, Date?) {
 }
 
 // Returns a unit's definition on `day`, and the day on which it's superseded.
-fn definition_on(units: Units, id: Text, day: Date) -> (Definition, Date?) {
+fn definition_on(units: Units, id: Text, day: Date) -> (Definition, End) {
   claim is_within(day, day, result.1)
   claim every other: Date {
     if is_within(other, day, result.1) { chains.in_force(units, id, other) == result.0 }
@@ -158,7 +157,7 @@ fn definition_on(units: Units, id: Text, day: Date) -> (Definition, Date?) {
 
   claim if result.1 is some(end) { chains.in_force(units, id, end) != result.0 }
 
-  found = units.read<(Definition, Date?)?>(id, unit => {
+  found = units.read<(Definition, End)?>(id, unit => {
     (try unit.history.in_force(day), unit.history.next_start(day))
   })
 
@@ -168,13 +167,7 @@ fn definition_on(units: Units, id: Text, day: Date) -> (Definition, Date?) {
 
 // A refusal can only change on a day when one of the chains that led to it changes course, so this
 // goes from one such day to the next.
-fn end_of_refusal(
-  units: Units,
-  amounts: [Amount],
-  to: Text,
-  span: Span,
-  refusal: Refusal,
-) -> Date? {
+fn end_of_refusal(units: Units, amounts: [Amount], to: Text, span: Span, refusal: Refusal) -> End {
   proved require is_first_refusal(units, amounts, to, span.start, refusal)
   claim every day: Date {
     if is_within(day, span.start, result) { is_first_refusal(units, amounts, to, day, refusal) }
@@ -194,7 +187,7 @@ fn end_of_refusal(
     }
 
     day = next_relink(units, tried, to, day) else return span.until
-    if span.until is some(end) and end <= day { return end }
+    if not span.ends_after(day) { return span.until }
     if refusal_on(units, tried, to, day) != refusal { return day }
   }
 }
@@ -209,7 +202,7 @@ fn refusal_on(units: Units, amounts: [Amount], to: Text, day: Date) -> Refusal? 
 }
 
 // The first day after `day` on which one of the chains that connect the amounts changes course.
-fn next_relink(units: Units, amounts: [Amount], to: Text, day: Date) -> Date? {
+fn next_relink(units: Units, amounts: [Amount], to: Text, day: Date) -> End {
   claim is_within(day, day, result)
   claim every other: Date {
     if is_within(other, day, result) {
@@ -219,7 +212,7 @@ fn next_relink(units: Units, amounts: [Amount], to: Text, day: Date) -> Date? {
     }
   }
 
-  var next: Date? = none
+  var next: End = none
   for amount in amounts {
     next = earlier(next, chains.next_relink(units, amount.unit, to, day))
   }

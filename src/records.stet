@@ -4,7 +4,7 @@ import ./chains
 import ./conversion { Quantity }
 import ./ratio { Ratio }
 import ./readings { Amount, Reading }
-import ./spans { Span }
+import ./spans { End, Span }
 import ./units { Units }
 
 // The most readings and cited definitions that a record may have together.
@@ -31,7 +31,7 @@ spec fn are_readings_of(
   entry: Entry,
   to: Text,
   found: [Reading],
-  until: Date?,
+  until: End,
 ) -> Bool {
   found.size > 0
     and found[0].span.start == entry.span.start

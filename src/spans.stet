@@ -1,10 +1,22 @@
-// The days that a date in a record may mean.
+// Runs of days, which may have no end, and the days that a date in a record may mean.
 import time { Date, YearMonth }
-import ./history { is_within }
 
-// The days from `start` up to but not including `until`, which is none if they run to the end of
-// 9999.
-pub data Span { start: Date, until: Date? } where if until is some(end) { start < end }
+// The first day on which something no longer holds, or none if it holds to the end of 9999.
+pub type End = Date?
+
+// Whether `day` is from `start` up to but not including `end`.
+pub spec fn is_within(day: Date, start: Date, end: End) -> Bool {
+  start <= day and if end is some(last) { day < last }
+}
+
+pub fn earlier(a: End, b: End) -> End {
+  first = a else return b
+  second = b else return a
+  if first < second { first } else { second }
+}
+
+// The days from `start` up to but not including `until`, of which there's at least one.
+pub data Span { start: Date, until: End } where if until is some(end) { start < end }
 
 pub spec fn Span.has(self, day: Date) -> Bool { is_within(day, @start, @until) }
 
