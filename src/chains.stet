@@ -1,16 +1,43 @@
-// Finds the definitions that connect two units on a day, and the factor that they come to.
+// A unit's chain on a day is the unit that it's defined in, the unit that that one is defined in,
+// and so on. This finds the definitions that connect two units, and the factor that they come to.
 part proofs/chains
 
 import json { Json }
 import time { Date }
 import ./history { Definition, Factor }
-import ./loops { Length, reached }
 import ./ratio { Positive, Ratio }
-import ./spans { End, earlier, is_within }
 import ./units { Units, has_sound_definitions }
 
 // With `max_factor_digits`, this keeps a derived factor's terms within `ratio.max_digits`.
 pub const max_steps = 100
+
+// The definition of `id` on `day`.
+pub spec fn in_force(units: Units, id: Text, day: Date) -> Definition? {
+  unit = units.contents().get(id) else return none
+  unit.history.in_force(day)
+}
+
+// The unit that `id` is defined in on `day`.
+pub spec fn defined_in(units: Units, id: Text, day: Date) -> Text? {
+  unit = units.contents().get(id) else return none
+  unit.history.in_force(day)?.unit
+}
+
+// The unit that the chain from `id` has reached after this many steps, unless it ends sooner.
+pub spec fn reached(units: Units, id: Text, day: Date, steps: Int) -> Text? {
+  if steps <= 0 { return id }
+  previous = reached(units, id, day, steps - 1) else return none
+  defined_in(units, previous, day)
+}
+
+// A number of steps, which has no upper limit.
+pub spec data Length { steps: Int }
+
+pub spec fn loops_back(units: Units, id: Text, day: Date) -> Bool {
+  any length: Length {
+    length.steps >= 1 and reached(units, id, day, length.steps) == id
+  }
+}
 
 // One of `unit` is `factor` of the next unit in its chain. `revision` is that of its history.
 pub data Step { unit: Text, revision: Int, factor: Factor }
@@ -23,11 +50,6 @@ pub spec fn Connection.reverse(self) -> Connection { Connection { from: @to, to:
 // Whether it has a step from the unit `id`, and so uses a definition of it.
 pub spec fn Connection.uses(self, id: Text) -> Bool {
   (any step in @from { step.unit == id }) or any step in @to { step.unit == id }
-}
-
-pub spec fn in_force(units: Units, id: Text, day: Date) -> Definition? {
-  unit = units.contents().get(id) else return none
-  unit.history.in_force(day)
 }
 
 pub type NoConnection = no_such_unit | unrelated | too_far
@@ -129,78 +151,6 @@ pub fn connect(units: Units, from: Text, to: Text, day: Date) -> Connection {
   Connection { from: from_steps, to: to_steps }
 }
 
-// The first day after `day` on which either unit's chain changes course. Until then, `connect`
-// refuses them for the same reason as on `day`, or not at all.
-pub fn next_relink(units: Units, from: Text, to: Text, day: Date) -> End {
-  claim is_within(day, day, result)
-  claim every other: Date {
-    if is_within(other, day, result) {
-      refusal(units, from, to, other) == refusal(units, from, to, day)
-    }
-  }
-
-  if not units.has(from) or not units.has(to) { return none }
-  earlier(loops.next_relink(units, from, day), loops.next_relink(units, to, day))
-}
-
-// The definition that the chain from `id` has after this many others, unless it ends sooner.
-spec fn definition_at(units: Units, id: Text, day: Date, steps: Int) -> Definition? {
-  unit = reached(units, id, day, steps) else return none
-  in_force(units, unit, day)
-}
-
-// Whether the chain from `id`, followed to its end, is the same list of definitions on both days.
-pub spec fn has_same_chain(units: Units, id: Text, day: Date, other: Date) -> Bool {
-  every length: Length {
-    definition_at(units, id, other, length.steps) == definition_at(units, id, day, length.steps)
-  }
-}
-
-// The first day after `day` on which the chain from `id` has another list of definitions. It never
-// gets the old list back, since a definition that has been superseded stays so.
-pub fn next_redefinition(units: Units, id: Text, day: Date) -> End {
-  claim every other: Date {
-    if day <= other {
-      is_within(other, day, result) == has_same_chain(units, id, day, other)
-    }
-  }
-
-  chain = chain_from(units, id, day)
-
-  // The chain grows when the unit at its end gets a first definition.
-  var next = next_start(units, chain.end, day)
-  for at, step in chain.steps {
-    invariant every other: Date {
-      if day <= other {
-        is_within(other, day, next)
-          == keep_definitions(units, chain.steps[..at], chain.end, day, other)
-      }
-    }
-
-    next = earlier(next, next_start(units, step.unit, day))
-  }
-
-  prove every other: Date {
-    has_same_chain(units, id, day, other)
-      == keep_definitions(units, chain.steps, chain.end, day, other)
-  } by {
-    chain_lasts_with_its_definitions(units, id, day, other, chain)
-  }
-
-  next
-}
-
-fn next_start(units: Units, id: Text, day: Date) -> End {
-  claim every other: Date {
-    if day <= other {
-      is_within(other, day, result) == (in_force(units, id, other) == in_force(units, id, day))
-    }
-  }
-
-  found = units.read<End>(id, unit => unit.history.next_start(day))
-  found else panic("a chain only has stored units")
-}
-
 // Whether `factor` is the product of the first unit's steps, divided by that of the second's.
 pub spec fn Connection.has_factor(self, factor: Ratio) -> Bool {
   factor.is_fraction(numerators(@from) * denominators(@to), denominators(@from) * numerators(@to))
@@ -270,15 +220,15 @@ fn product(steps: [Step]) -> Positive {
 }
 
 // `end` is the unit that the steps lead to, which has no definition in force.
-data Chain { steps: List<Step>, end: Text }
+pub data Chain { steps: List<Step>, end: Text }
 
-spec fn is_whole_chain(units: Units, id: Text, day: Date, chain: Chain) -> Bool {
+pub spec fn is_whole_chain(units: Units, id: Text, day: Date, chain: Chain) -> Bool {
   follows_chain(units, id, day, chain.steps)
     and reached(units, id, day, chain.steps.size) == chain.end
-    and loops.defined_in(units, chain.end, day) is none
+    and defined_in(units, chain.end, day) is none
 }
 
-fn chain_from(units: Units, id: Text, day: Date) -> Chain {
+pub fn chain_from(units: Units, id: Text, day: Date) -> Chain {
   claim is_whole_chain(units, id, day, result)
 
   var steps = List<Step>(), current: Text = id
@@ -296,10 +246,10 @@ fn chain_from(units: Units, id: Text, day: Date) -> Chain {
 // Returns the step that's in force from a unit, and the unit that it leads to.
 fn step_from(units: Units, id: Text, day: Date) -> (Step, Text)? {
   claim if result is some((step, next)) {
-    step.unit == id and is_current(units, step, day) and loops.defined_in(units, id, day) == next
+    step.unit == id and is_current(units, step, day) and defined_in(units, id, day) == next
   }
 
-  claim if result is none { loops.defined_in(units, id, day) is none }
+  claim if result is none { defined_in(units, id, day) is none }
 
   found = units.read<(Step, Text)?>(id, unit => {
     definition = try unit.history.in_force(day)

@@ -1,6 +1,8 @@
 // Editors' changes to definitions. Call these in a change to the store, and let their failures end
 // it: an edit that makes a loop is found by making it, and only the rollback undoes it.
 import time { Date }
+import ./chain_changes
+import ./chains
 import ./history { Definition, History, max_definitions }
 import ./loops { has_no_loops }
 import ./tags { Condition }
@@ -146,8 +148,8 @@ fn put_without_loops(edit units: Units, id: Str, take unit: Unit) {
     or (fails EditRefusal.loops_on(day) and loops.first_loops_on(old units, units, id, day))
 
   // It doesn't pay for searching a day on which the unit is defined in the same unit as before.
-  claim before loops.follow_chain(searched, _, day) {
-    loops.defined_in(searched, id, day) != loops.defined_in(old units, id, day)
+  claim before chain_changes.follow_course(searched, _, day) {
+    chains.defined_in(searched, id, day) != chains.defined_in(old units, id, day)
   }
 
   was = copy units

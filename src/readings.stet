@@ -2,6 +2,7 @@
 part proofs/readings
 
 import time { Date }
+import ./chain_changes { next_course_change }
 import ./chains { Connection, NoConnection, Step, denominators, numerators }
 import ./history { Definition }
 import ./ratio { Fraction, Ratio }
@@ -186,7 +187,7 @@ fn end_of_refusal(units: Units, amounts: [Amount], to: Text, span: Span, refusal
       if span.start <= other <= day { is_first_refusal(units, amounts, to, other, refusal) }
     }
 
-    day = next_relink(units, tried, to, day) else return span.until
+    day = next_day_to_retry(units, tried, to, day) else return span.until
     if not span.ends_after(day) { return span.until }
     if refusal_on(units, tried, to, day) != refusal { return day }
   }
@@ -201,8 +202,9 @@ fn refusal_on(units: Units, amounts: [Amount], to: Text, day: Date) -> Refusal? 
   none
 }
 
-// The first day after `day` on which one of the chains that connect the amounts changes course.
-fn next_relink(units: Units, amounts: [Amount], to: Text, day: Date) -> End {
+// The first day after `day` on which the chain of `to` or of an amount's unit changes course. Until
+// then, each amount is refused for the same reason as on `day`, or not at all.
+fn next_day_to_retry(units: Units, amounts: [Amount], to: Text, day: Date) -> End {
   claim is_within(day, day, result)
   claim every other: Date {
     if is_within(other, day, result) {
@@ -214,7 +216,10 @@ fn next_relink(units: Units, amounts: [Amount], to: Text, day: Date) -> End {
 
   var next: End = none
   for amount in amounts {
-    next = earlier(next, chains.next_relink(units, amount.unit, to, day))
+    if units.has(amount.unit) and units.has(to) {
+      next = earlier(next, next_course_change(units, amount.unit, day))
+      next = earlier(next, next_course_change(units, to, day))
+    }
   }
 
   next

@@ -1,6 +1,6 @@
 // Converts a whole record: each entry on all of its days, and the bounds of their total.
 import time { Date }
-import ./chains
+import ./chain_changes { has_same_chain, next_chain_change }
 import ./conversion { Quantity }
 import ./ratio { Ratio }
 import ./readings { Amount, Reading }
@@ -69,7 +69,7 @@ pub fn convert(units: Units, entries: [Entry], to: Text, limit: Size = max_items
       any other: Date {
         is_counted(entries, result.total.left_out, day)
           and is_counted(entries, result.total.left_out, other)
-          and not chains.has_same_chain(units, to, day, other)
+          and not has_same_chain(units, to, day, other)
       }
     }
   }
@@ -177,13 +177,11 @@ fn counted_spans(entries: [Entry], left_out: [Int]) -> List<Span> {
 fn changes_during(units: Units, id: Text, counted: [Span]) -> Bool {
   claim result == any day: Date {
     any other: Date {
-      covers(counted, day)
-        and covers(counted, other)
-        and not chains.has_same_chain(units, id, day, other)
+      covers(counted, day) and covers(counted, other) and not has_same_chain(units, id, day, other)
     }
   }
 
   earliest = counted.min_by(span => span.start) else return false
-  change = chains.next_redefinition(units, id, earliest.start) else return false
+  change = next_chain_change(units, id, earliest.start) else return false
   counted.any(span => span.ends_after(change))
 }

@@ -1,6 +1,18 @@
 // Why two chains' ends tell where they meet, and why converting there and back gives the original.
 part of chains
 
+pub proof fn steps_add(units: Units, id: Text, day: Date, first: Int, second: Int) {
+  require first >= 0, second >= 0
+  claim reached(units, id, day, first + second)
+    == if reached(units, id, day, first) is some(middle) {
+      reached(units, middle, day, second)
+    } else {
+      none
+    }
+
+  if second > 0 { steps_add(units, id, day, first, second - 1) }
+}
+
 proof fn reaches_its_length(units: Units, id: Text, day: Date, chain: Chain, steps: Int) {
   require is_whole_chain(units, id, day, chain)
   claim (reached(units, id, day, steps) is not none) == (steps <= chain.steps.size)
@@ -100,7 +112,14 @@ pub proof fn connect_agrees(units: Units, from: Text, to: Text, day: Date, conne
   claim if connect(units, from, to, day) returns found { found == connection }
 }
 
-proof fn chain_stays(units: Units, id: Text, day: Date, other: Date, steps: [Step], count: Int) {
+pub proof fn chain_stays(
+  units: Units,
+  id: Text,
+  day: Date,
+  other: Date,
+  steps: [Step],
+  count: Int,
+) {
   require follows_chain(units, id, day, steps), 0 <= count <= steps.size
   require every step in steps {
     in_force(units, step.unit, other) == in_force(units, step.unit, day)
@@ -129,75 +148,4 @@ pub proof fn still_joins(
 
   chain_stays(units, from, day, other, connection.from, connection.from.size)
   chain_stays(units, to, day, other, connection.to, connection.to.size)
-}
-
-// Whether the steps' units, and `end`, each have the same definition on both days, or none on both.
-spec fn keep_definitions(units: Units, steps: [Step], end: Text, day: Date, other: Date) -> Bool {
-  in_force(units, end, other) == in_force(units, end, day) and every step in steps {
-    in_force(units, step.unit, other) == in_force(units, step.unit, day)
-  }
-}
-
-// The same definitions lead through the same units.
-proof fn same_chain_reaches_alike(units: Units, id: Text, day: Date, other: Date, steps: Int) {
-  require has_same_chain(units, id, day, other)
-  claim reached(units, id, other, steps) == reached(units, id, day, steps)
-}
-
-proof fn same_definition_at(
-  units: Units,
-  id: Text,
-  day: Date,
-  other: Date,
-  chain: Chain,
-  steps: Int,
-) {
-  require is_whole_chain(units, id, day, chain)
-  require keep_definitions(units, chain.steps, chain.end, day, other)
-  claim definition_at(units, id, other, steps) == definition_at(units, id, day, steps)
-
-  chain_stays(units, id, day, other, chain.steps, chain.steps.size)
-  spec size = chain.steps.size
-  if steps > size {
-    // Both chains have ended by then.
-    prove reached(units, id, other, size) == chain.end
-    prove reached(units, id, day, size + 1) is none and reached(units, id, other, size + 1) is none
-    loops.steps_add(units, id, day, size + 1, steps - size - 1)
-    loops.steps_add(units, id, other, size + 1, steps - size - 1)
-  } else {
-    spec at = max(steps, 0)
-    spec unit = if at == size { chain.end } else { chain.steps[at].unit }
-    prove reached(units, id, day, at) == unit and reached(units, id, other, at) == unit
-    prove in_force(units, unit, other) == in_force(units, unit, day)
-  }
-}
-
-proof fn chain_lasts_with_its_definitions(
-  units: Units,
-  id: Text,
-  day: Date,
-  other: Date,
-  chain: Chain,
-) {
-  require is_whole_chain(units, id, day, chain)
-  claim has_same_chain(units, id, day, other)
-    == keep_definitions(units, chain.steps, chain.end, day, other)
-
-  if keep_definitions(units, chain.steps, chain.end, day, other) {
-    prove every length: Length {
-      definition_at(units, id, other, length.steps) == definition_at(units, id, day, length.steps)
-    } by {
-      same_definition_at(units, id, day, other, chain, length.steps)
-    }
-  }
-
-  if has_same_chain(units, id, day, other) {
-    prove every i in 0..=chain.steps.size {
-      if reached(units, id, day, i) is some(unit) {
-        in_force(units, unit, other) == in_force(units, unit, day)
-      }
-    } by {
-      same_chain_reaches_alike(units, id, day, other, i)
-    }
-  }
 }
