@@ -1,7 +1,6 @@
 // The route that converts a quantity as it stood on a day.
 part proofs/conversion
 
-import big { Nat }
 import error
 import json { Json }
 import time { Date }
@@ -10,22 +9,12 @@ import server/saved_state
 import server/verbs { Verbs }
 import ./chains { Connection, NoConnection, max_steps }
 import ./factors
+import ./quantities { Quantity }
 import ./ratio { Positive, Ratio }
 import ./state { State, database }
 import ./units { Units, has_sound_definitions }
 
 pub fn add_routes(edit router: http.Router<Text>) { router.read("GET /convert", convert) }
-
-// The least number that has too many digits. A proof only knows a constant this large by its type.
-type Bound { number: Nat }
-  claim @number.value() == big.power(10, ratio.max_digits)
-
-fn Bound.new() -> Bound { Bound { number: ratio.power_of_ten(ratio.max_digits) } }
-
-const quantity_bound = Bound()
-
-// A result has to be a Quantity too, or it couldn't be sent in again to be converted back.
-pub type Quantity = Ratio where it.has_terms_below(quantity_bound.number)
 
 fn parse_quantity(text: Str) -> Quantity? {
   claim if result is some(quantity) { quantity.is_written_as(text) and quantity.is_lowest() }
@@ -51,7 +40,14 @@ fn scale(quantity: Quantity, factor: Positive) -> Quantity? {
 }
 
 data Wanted is http.Query { quantity: Text, from: Text, to: Text, date: Date }
-data Converted is Json { quantity: Text, unit: Text, date: Date, factor: Text, derived_at: Moment }
+
+data ConversionView is Json {
+  quantity: Text,
+  unit: Text,
+  date: Date,
+  factor: Text,
+  derived_at: Moment,
+}
 
 fn convert(_: Anyone, request: Request, wanted: Wanted) -> Response {
   // The factor is asked for by the connection between the units, on the day, that were wanted.
@@ -62,7 +58,7 @@ fn convert(_: Anyone, request: Request, wanted: Wanted) -> Response {
   }
 
   // The reply has that factor, and the quantity multiplied by it.
-  claim before http.json_of<Converted>(_, reply) {
+  claim before http.json_of<ConversionView>(_, reply) {
     last factors.derive returned derived
       and parse_quantity(wanted.quantity) is some(quantity)
       and scale(quantity, derived.factor) is some(converted)
@@ -99,7 +95,7 @@ fn convert(_: Anyone, request: Request, wanted: Wanted) -> Response {
     "The result would have a term of over 5,000 digits.",
     code: "too_large",
   )
-  reply = Converted {
+  reply = ConversionView {
     quantity: "{converted}",
     unit: wanted.to,
     date: wanted.date,

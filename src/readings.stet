@@ -18,9 +18,9 @@ pub data Citation { id: Text, definition: Definition }
 pub data Sum { quantity: Ratio, citations: List<Citation> }
 
 // `at` is the position of the first amount that can't be converted.
-pub data Refusal { at: Size, reason: NoConnection }
+pub data AmountRefusal { at: Size, reason: NoConnection }
 
-pub type Outcome = converted(Sum) | refused(Refusal)
+pub type Outcome = converted(Sum) | refused(AmountRefusal)
 pub data Reading { span: Span, outcome: Outcome }
 
 // Returns the reading that starts on the span's first day. It ends when its definitions or its
@@ -44,7 +44,7 @@ pub fn first_reading(units: Units, amounts: [Amount], to: Text, span: Span) -> R
 
   // While these definitions are in force, no other can change how the units are connected.
   (citations, superseded) = cite(units, defined_units(connections), span.start)
-  sum = Sum { quantity: add_up(amounts, connections), citations }
+  sum = Sum { quantity: sum_amounts(amounts, connections), citations }
   prove every day: Date {
     if is_within(day, span.start, superseded) {
       explains(units, amounts, to, day, connections, sum)
@@ -65,14 +65,14 @@ fn connect_all(units: Units, amounts: [Amount], to: Text, day: Date) -> List<Con
     every amount in amounts { chains.refusal(units, amount.unit, to, day) is none }
   }
 
-  claim if fails Refusal(refusal) { is_first_refusal(units, amounts, to, day, refusal) }
+  claim if fails AmountRefusal(refusal) { is_first_refusal(units, amounts, to, day, refusal) }
 
   var connections = List<Connection>()
   for at, amount in amounts {
     invariant connections.size == at
 
     connection = chains.connect(units, amount.unit, to, day) catch reason {
-      fail Refusal { at, reason }
+      fail AmountRefusal { at, reason }
     }
 
     connections.push(connection)
@@ -81,7 +81,7 @@ fn connect_all(units: Units, amounts: [Amount], to: Text, day: Date) -> List<Con
   connections
 }
 
-fn add_up(amounts: [Amount], connections: [Connection]) -> Ratio {
+fn sum_amounts(amounts: [Amount], connections: [Connection]) -> Ratio {
   require connections.size == amounts.size
   claim is_exact_sum(result, amounts, connections)
 
@@ -168,7 +168,13 @@ fn definition_on(units: Units, id: Text, day: Date) -> (Definition, End) {
 
 // A refusal can only change on a day when one of the chains that led to it changes course, so this
 // goes from one such day to the next.
-fn end_of_refusal(units: Units, amounts: [Amount], to: Text, span: Span, refusal: Refusal) -> End {
+fn end_of_refusal(
+  units: Units,
+  amounts: [Amount],
+  to: Text,
+  span: Span,
+  refusal: AmountRefusal,
+) -> End {
   proved require is_first_refusal(units, amounts, to, span.start, refusal)
   claim every day: Date {
     if is_within(day, span.start, result) { is_first_refusal(units, amounts, to, day, refusal) }
@@ -193,8 +199,8 @@ fn end_of_refusal(units: Units, amounts: [Amount], to: Text, span: Span, refusal
   }
 }
 
-fn refusal_on(units: Units, amounts: [Amount], to: Text, day: Date) -> Refusal? {
-  claim every refusal: Refusal {
+fn refusal_on(units: Units, amounts: [Amount], to: Text, day: Date) -> AmountRefusal? {
+  claim every refusal: AmountRefusal {
     (result == refusal) == is_first_refusal(units, amounts, to, day, refusal)
   }
 

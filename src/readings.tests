@@ -54,12 +54,13 @@ test "a refusal is of the first amount that can't be converted, for as long as t
     (["ell", "peck"], "1500/1900", 0, :unrelated, "1901-01-01"),
   )
   reading = reading_of(measures(), ids, "litre", days)
-  expect reading.outcome == :refused(Refusal { at, reason }) and reading.span.until == date(until)
+  expect reading.outcome == :refused(AmountRefusal { at, reason })
+    and reading.span.until == date(until)
 }
 
 test "a refusal ends when an earlier amount stops converting" {
   reading = reading_of(measures(), ["ell", "bushell"], "yard", "1650/1750")
-  expect reading.outcome == :refused(Refusal { at: 1, reason: :no_such_unit })
+  expect reading.outcome == :refused(AmountRefusal { at: 1, reason: :no_such_unit })
   expect reading.span.until == date("1700-01-01")
 }
 
@@ -79,6 +80,6 @@ test "units that are too far apart are refused until their chains part, or are c
   put_definition(edit line, "u50", "1750-01-01", "3", "u49")
   put_definition(edit line, "u50", "1800-01-01", "4", each("apart", "u48"))
   reading = reading_of(line, ["u101"], "u0", "1700/1900")
-  expect reading.outcome == :refused(Refusal { at: 0, reason: :too_far })
+  expect reading.outcome == :refused(AmountRefusal { at: 0, reason: :too_far })
   expect reading.span.until == date("1800-01-01")
 }

@@ -9,7 +9,7 @@ import server/verbs { Verbs }
 import ./chains { NoConnection }
 import ./ratio { Ratio }
 import ./readings { Amount, Citation, Reading }
-import ./records { Converted, Entry, RecordRefusal }
+import ./records { ConvertedRecord, Entry, RecordRefusal }
 import ./spans
 import ./state { database }
 import ./units { Units }
@@ -61,25 +61,26 @@ fn parse_entry(written: WrittenEntry, path: Str) -> Entry {
 
   var amounts = List<Amount>()
   for at, amount in written.amounts {
-    quantity = error.check_field(
-      "{path}.amounts[{at}].quantity",
-      parse_quantity(amount.quantity),
-      "must be a number, such as 3, -7/2 or 0.25, whose terms have at most 40 digits",
+    amounts.push(
+      error.check_field(
+        "{path}.amounts[{at}].quantity",
+        parse_amount(amount),
+        "must be a number, such as 3, -7/2 or 0.25, whose terms have at most 40 digits",
+      )
     )
-
-    amounts.push(Amount { quantity, unit: amount.unit })
   }
 
   Entry { span, amounts }
 }
 
-// No factor can take such a quantity past the 5,000 digits at which /convert would refuse it.
-const max_quantity_digits = 40
-const quantity_bound = ratio.power_of_ten(max_quantity_digits)
+// No factor can take such an amount past the 5,000 digits at which /convert would refuse it.
+const max_amount_digits = 40
+const amount_bound = ratio.power_of_ten(max_amount_digits)
 
-fn parse_quantity(text: Str) -> Ratio? {
-  quantity = try ratio.parse(text)
-  if quantity.has_terms_below(quantity_bound) { quantity } else { none }
+fn parse_amount(written: WrittenAmount) -> Amount? {
+  quantity = try ratio.parse(written.quantity)
+  if not quantity.has_terms_below(amount_bound) { return none }
+  Amount { quantity, unit: written.unit }
 }
 
 fn to_error(reason: RecordRefusal) -> error.Error {
@@ -128,7 +129,7 @@ data EntryView { readings: List<ReadingView> }
 data TotalView { low: NumberView, high: NumberView, left_out: List<Int>, unit_changed: Bool }
 data RecordView is Json { unit: Text, entries: List<EntryView>, total: TotalView }
 
-fn record_view(record: Record, converted: Converted) -> RecordView {
+fn record_view(record: Record, converted: ConvertedRecord) -> RecordView {
   var entries = List<EntryView>()
   for at, entry in converted.entries {
     amounts = record.entries[at].amounts
@@ -176,5 +177,5 @@ table error_code(reason: NoConnection) -> Str {
   :too_far      => "too_far"
 }
 
-expect max_quantity_digits + chains.max_steps * history.max_factor_digits <= ratio.max_digits
+expect max_amount_digits + chains.max_steps * history.max_factor_digits <= ratio.max_digits
 expect stop_error(each(:cpu, :memory)).client_code() == "over_cpu"

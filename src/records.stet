@@ -1,7 +1,7 @@
 // Converts a whole record: each entry on all of its days, and the bounds of their total.
 import time { Date }
 import ./chain_changes { has_same_chain, next_chain_change }
-import ./conversion { Quantity }
+import ./quantities { Quantity }
 import ./ratio { Ratio }
 import ./readings { Amount, Reading }
 import ./spans { End, Span }
@@ -20,7 +20,7 @@ pub data Bounds { low: Ratio, high: Ratio }
 pub data Total { bounds: Bounds, left_out: List<Int>, unit_changed: Bool }
 
 // `entries` has each entry's readings.
-pub data Converted { entries: List<List<Reading>>, total: Total }
+pub data ConvertedRecord { entries: List<List<Reading>>, total: Total }
 
 pub type RecordRefusal = unknown_unit | term_too_long | too_many_items
 
@@ -56,7 +56,12 @@ spec fn is_counted(entries: [Entry], left_out: [Int], day: Date) -> Bool {
   any i in 0..entries.size { not left_out.has(i + 1) and entries[i].span.has(day) }
 }
 
-pub fn convert(units: Units, entries: [Entry], to: Text, limit: Size = max_items) -> Converted {
+pub fn convert(
+  units: Units,
+  entries: [Entry],
+  to: Text,
+  limit: Size = max_items,
+) -> ConvertedRecord {
   claim if succeeds {
     result.entries.size == entries.size and every i in 0..entries.size {
       are_readings_of(units, entries[i], to, result.entries[i], entries[i].span.until)
@@ -79,9 +84,9 @@ pub fn convert(units: Units, entries: [Entry], to: Text, limit: Size = max_items
   if not units.has(to) { fail RecordRefusal.unknown_unit }
   var converted = List<List<Reading>>(), room = limit
   for entry in entries { converted.push(read_entry(units, entry, to, edit room)) }
-  (bounds, left_out) = add_up(converted)
+  (bounds, left_out) = bounds_of_total(converted)
   unit_changed = changes_during(units, to, counted_spans(entries, left_out))
-  Converted { entries: converted, total: Total { bounds, left_out, unit_changed } }
+  ConvertedRecord { entries: converted, total: Total { bounds, left_out, unit_changed } }
 }
 
 // `room` is how many more items the record may have. One entry can have far more than fit, so this
@@ -122,7 +127,7 @@ fn check_terms(number: Ratio) {
 }
 
 // Also returns the positions of the entries that are left out.
-fn add_up(entries: [List<Reading>]) -> (Bounds, List<Int>) {
+fn bounds_of_total(entries: [List<Reading>]) -> (Bounds, List<Int>) {
   var low = ratio.zero(), high = ratio.zero(), left_out = List<Int>()
   for at, entry in entries {
     if bounds_of(entry) is some(bounds) {

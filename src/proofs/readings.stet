@@ -59,7 +59,7 @@ spec fn is_first_refusal(
   amounts: [Amount],
   to: Text,
   day: Date,
-  refusal: Refusal,
+  refusal: AmountRefusal,
 ) -> Bool {
   refusal.at < amounts.size
     and chains.refusal(units, amounts[refusal.at].unit, to, day) == refusal.reason
