@@ -7,33 +7,34 @@ pub type Term = Int where 1 <= it <= 9
 // A day of January 1700. Nothing starts on the 1st or the 5th, which are before and after it all.
 pub type StartDay = Int where 2 <= it <= 4
 
-pub data Entry { unit: Name, start: StartDay, numerator: Term, denominator: Term, of: Name }
-pub type Edit = define(Entry) | withdraw(Name, StartDay) | move(Name, StartDay, StartDay)
+pub data Definition { unit: Name, start: StartDay, numerator: Term, denominator: Term, of: Name }
+pub type Edit = define(Definition) | withdraw(Name, StartDay) | move(Name, StartDay, StartDay)
 
 pub fn Edit.unit(self) -> Name {
   match self {
-    :define(entry) => entry.unit
+    :define(definition) => definition.unit
     :withdraw(name, _) | :move(name, _, _) => name
   }
 }
 
-pub data Model { entries: List<Entry> = [] }
+pub data Model { definitions: List<Definition> = [] }
 
 // Makes the edit unless it's refused, and returns the status that the service should give.
 pub fn Model.apply(edit self, change: Edit) -> Int {
   (unit, start) = match change {
-    :define(entry) => (entry.unit, entry.start)
+    :define(definition) => (definition.unit, definition.start)
     :withdraw(name, day) | :move(name, day, _) => (name, day)
   }
 
-  var next = Model { entries: @entries.filter(entry => entry.unit != unit or entry.start != start) }
-  if change is :define(entry) { next.entries.push(entry) }
+  others = @definitions.filter(other => other.unit != unit or other.start != start)
+  var next = Model { definitions: others }
+  if change is :define(definition) { next.definitions.push(definition) }
   if change is not :define(_) and next == self { return 404 }
   if change is :move(_, _, new_start) {
-    if next.entries.any(entry => entry.unit == unit and entry.start == new_start) { return 409 }
-    next.entries = @entries.map(entry => {
-      is_moved = entry.unit == unit and entry.start == start
-      Entry { ..entry, start: if is_moved { new_start } else { entry.start } }
+    if next.definitions.any(other => other.unit == unit and other.start == new_start) { return 409 }
+    next.definitions = @definitions.map(definition => {
+      is_moved = definition.unit == unit and definition.start == start
+      Definition { ..definition, start: if is_moved { new_start } else { definition.start } }
     })
   }
 
@@ -47,13 +48,15 @@ pub fn Model.apply(edit self, change: Edit) -> Int {
 
 // The unit's definitions, as the service should list them.
 pub fn Model.listing(self, unit: Name) -> Text {
-  entries = @entries.filter(entry => entry.unit == unit).sorted_by(entry => entry.start)
+  definitions = @definitions
+    .filter(definition => definition.unit == unit)
+    .sorted_by(definition => definition.start)
   var items = List<Text>()
-  for i, entry in entries {
-    until = entries.get(i + 1).map(next => "\"1700-01-0{next.start}\"") else "null"
-    factor = in_lowest_terms(entry.numerator, entry.denominator)
-    days = "\"start\":\"1700-01-0{entry.start}\",\"until\":{until}"
-    items.push("\{{days},\"factor\":\"{factor}\",\"unit\":\"{entry.of}\"}")
+  for i, definition in definitions {
+    until = definitions.get(i + 1).map(next => "\"1700-01-0{next.start}\"") else "null"
+    factor = in_lowest_terms(definition.numerator, definition.denominator)
+    days = "\"start\":\"1700-01-0{definition.start}\",\"until\":{until}"
+    items.push("\{{days},\"factor\":\"{factor}\",\"unit\":\"{definition.of}\"}")
   }
 
   "[{items.join(",")}]"
@@ -77,8 +80,9 @@ data Measure { numerator: Int, denominator: Int, base: Name }
 fn Model.size_of(self, unit: Name, day: Int) -> Measure? {
   var size = Measure { numerator: 1, denominator: 1, base: unit }
   for _ in Name.all {
-    started = @entries.filter(entry => entry.unit == size.base and entry.start <= day)
-    latest = started.max_by(entry => entry.start) else return size
+    started =
+      @definitions.filter(definition => definition.unit == size.base and definition.start <= day)
+    latest = started.max_by(definition => definition.start) else return size
     size = Measure {
       numerator: size.numerator * latest.numerator,
       denominator: size.denominator * latest.denominator,
@@ -99,11 +103,11 @@ pub data Share { halves: Count, unit: Name? }
 
 pub type Shares = List<Share> where 1 <= it.size <= 3
 
-// An entry of a record, which covers these two days and those between them.
-pub data Line { one_day: Day, other_day: Day, shares: Shares }
+// A record's entry covers these two days and those between them.
+pub data Entry { one_day: Day, other_day: Day, shares: Shares }
 
-pub fn Line.first_day(self) -> Int { min(@one_day, @other_day) }
-pub fn Line.last_day(self) -> Int { max(@one_day, @other_day) }
+pub fn Entry.first_day(self) -> Int { min(@one_day, @other_day) }
+pub fn Entry.last_day(self) -> Int { max(@one_day, @other_day) }
 pub fn Share.id(self) -> Text { @unit.map(name => "{name}") else "unknown" }
 
 data Fraction { above: Int, below: Int }
@@ -125,9 +129,9 @@ fn Fraction.fields(self) -> Text {
 }
 
 // The definitions from a unit to the end of its chain.
-fn Model.chain(self, unit: Name, day: Int) -> List<Entry> {
-  started = @entries.filter(entry => entry.unit == unit and entry.start <= day)
-  latest = started.max_by(entry => entry.start) else return []
+fn Model.chain(self, unit: Name, day: Int) -> List<Definition> {
+  started = @definitions.filter(definition => definition.unit == unit and definition.start <= day)
+  latest = started.max_by(definition => definition.start) else return []
   [latest] + @chain(latest.of, day)
 }
 
@@ -139,7 +143,7 @@ fn refusal(code: Str, share: Share) -> Answer {
 }
 
 fn Model.answer(self, shares: [Share], to: Name, day: Int) -> Answer {
-  var sum = Fraction { above: 0, below: 1 }, used = List<Entry>()
+  var sum = Fraction { above: 0, below: 1 }, used = List<Definition>()
   for share in shares {
     from = share.unit else return refusal("unknown_unit", share)
     (some(a), some(b)) = (@size_of(from, day), @size_of(to, day)) else panic("there are no loops")
@@ -150,41 +154,41 @@ fn Model.answer(self, shares: [Share], to: Name, day: Int) -> Answer {
     })
 
     (mine, theirs) = (@chain(from, day), @chain(to, day))
-    for entry in mine + theirs {
-      if mine.has(entry) != theirs.has(entry) { used.push_unique(entry) }
+    for definition in mine + theirs {
+      if mine.has(definition) != theirs.has(definition) { used.push_unique(definition) }
     }
   }
 
-  listed = used.sorted_by(entry => entry.unit.name).map(entry => {
-    factor = in_lowest_terms(entry.numerator, entry.denominator)
-    "\{\"id\":\"{entry.unit}\",\"start\":\"1700-01-0{entry.start}\","
-      + "\"factor\":\"{factor}\",\"unit\":\"{entry.of}\"}"
+  listed = used.sorted_by(definition => definition.unit.name).map(definition => {
+    factor = in_lowest_terms(definition.numerator, definition.denominator)
+    "\{\"id\":\"{definition.unit}\",\"start\":\"1700-01-0{definition.start}\","
+      + "\"factor\":\"{factor}\",\"unit\":\"{definition.of}\"}"
   })
 
   Answer { sum, grounds: "\"definitions\":[{listed.join(",")}]" }
 }
 
 // The body that the service should reply with, for one place.
-pub fn Model.record(self, lines: [Line], to: Name) -> Text {
-  var entries = List<Text>(), left_out = List<Text>(), chains = List<List<Entry>>()
+pub fn Model.record(self, entries: [Entry], to: Name) -> Text {
+  var answered = List<Text>(), left_out = List<Text>(), chains = List<List<Definition>>()
   var low = Fraction { above: 0, below: 1 }, high = Fraction { above: 0, below: 1 }
-  for at, line in lines {
-    var readings = List<Text>(), sums = List<Fraction?>(), start = line.first_day()
-    for day in line.first_day()..=line.last_day() {
-      today = @answer(line.shares, to, day)
+  for at, entry in entries {
+    var readings = List<Text>(), sums = List<Fraction?>(), start = entry.first_day()
+    for day in entry.first_day()..=entry.last_day() {
+      today = @answer(entry.shares, to, day)
       sums.push(today.sum)
-      if day == line.last_day() or @answer(line.shares, to, day + 1).grounds != today.grounds {
+      if day == entry.last_day() or @answer(entry.shares, to, day + 1).grounds != today.grounds {
         days = "\"start\":\"1700-01-0{start}\",\"until\":\"1700-01-0{day + 1}\""
         readings.push("\{{days},{today.sum.map(sum => "{sum.fields()},") else ""}{today.grounds}}")
         start = day + 1
       }
     }
 
-    entries.push("\{\"readings\":[{readings.join(",")}]}")
+    answered.push("\{\"readings\":[{readings.join(",")}]}")
     known = sums.filter_map(sum => sum).sorted_by(sum => sum.value())
     if known.size == sums.size {
       (low, high) = (low.plus(known[0]), high.plus(known[known.size - 1]))
-      for day in line.first_day()..=line.last_day() { chains.push_unique(@chain(to, day)) }
+      for day in entry.first_day()..=entry.last_day() { chains.push_unique(@chain(to, day)) }
     } else {
       left_out.push("{at + 1}")
     }
@@ -192,5 +196,5 @@ pub fn Model.record(self, lines: [Line], to: Name) -> Text {
 
   bounds = "\"low\":\{{low.fields()}},\"high\":\{{high.fields()}}"
   total = "\{{bounds},\"left_out\":[{left_out.join(",")}],\"unit_changed\":{chains.size > 1}}"
-  "\{\"unit\":\"{to}\",\"entries\":[{entries.join(",")}],\"total\":{total}}"
+  "\{\"unit\":\"{to}\",\"entries\":[{answered.join(",")}],\"total\":{total}}"
 }

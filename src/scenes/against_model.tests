@@ -1,6 +1,6 @@
 // Generated edits, conversions and records, compared with the plain model.
 import server/scenarios { Reply, TestClient }
-import ../model { Edit, Entry, Line, Model, Name }
+import ../model { Definition, Edit, Entry, Model, Name }
 import ./measures { add_units }
 import ./record_calls { convert_record, entry }
 import ./service {
@@ -21,9 +21,9 @@ fn with_model(scene: fn(TestClient, edit Model)) {
 
 fn send_edit(editor: TestClient, change: Edit) -> Reply {
   match change {
-    :define(entry) => {
-      factor = "{entry.numerator}/{entry.denominator}"
-      define(editor, entry.unit.name, "1700-01-0{entry.start}", factor, entry.of.name)
+    :define(new) => {
+      factor = "{new.numerator}/{new.denominator}"
+      define(editor, new.unit.name, "1700-01-0{new.start}", factor, new.of.name)
     }
     :withdraw(unit, day) => withdraw(editor, unit.name, "1700-01-0{day}")
     :move(unit, day, new_day) => move(editor, unit.name, "1700-01-0{day}", "1700-01-0{new_day}")
@@ -64,12 +64,12 @@ test "edits and conversions agree with a plain model" (edits: [Edit; 18], watche
 }
 
 // Generated moves seldom find a definition, so this tries every move of each one that was made.
-test "every move agrees with a plain model" (entries: [Entry; 8]) {
+test "every move agrees with a plain model" (definitions: [Definition; 8]) {
   set_time_limit(5m)
   with_model((editor, expected) => {
-    for each_entry in entries { edit_both(editor, edit expected, :define(each_entry)) }
+    for definition in definitions { edit_both(editor, edit expected, :define(definition)) }
 
-    for made in copy expected.entries {
+    for made in copy expected.definitions {
       for day in 2..=4 {
         // An accepted move is undone, so that the next starts from the same definitions.
         for change in [
@@ -117,19 +117,19 @@ test "a tagged edit is made as any other if its unit is unchanged, and otherwise
   })
 }
 
-fn line_entry(line: Line) -> Text {
-  amounts = line.shares.map(share => "{share.halves}/2 {share.id()}")
-  entry("1700-01-0{line.first_day()}/1700-01-0{line.last_day()}", amounts.join(", "))
+fn written_entry(drawn: Entry) -> Text {
+  amounts = drawn.shares.map(share => "{share.halves}/2 {share.id()}")
+  entry("1700-01-0{drawn.first_day()}/1700-01-0{drawn.last_day()}", amounts.join(", "))
 }
 
-test "records agree with a plain model after each edit" (edits: [Edit; 18], lines: [Line; 3]) {
+test "records agree with a plain model after each edit" (edits: [Edit; 18], entries: [Entry; 3]) {
   set_time_limit(5m)
   with_model((editor, expected) => {
     for change in edits {
       edit_both(editor, edit expected, change)
       for to in Name.all {
-        expect convert_record(to.name, lines.map(line_entry), "1").body
-          == expected.record(lines, to)
+        expect convert_record(to.name, entries.map(written_entry), "1").body
+          == expected.record(entries, to)
       }
     }
   })
