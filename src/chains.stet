@@ -107,14 +107,13 @@ pub spec fn refusal(units: Units, from: Text, to: Text, day: Date) -> NoConnecti
 }
 
 pub fn connect(units: Units, from: Text, to: Text, day: Date) -> Connection {
-  claim if succeeds {
-    follows_chain(units, from, day, result.from)
-      and follows_chain(units, to, day, result.to)
-      and meet(units, from, to, day, Meeting { from: result.from.size, to: result.to.size })
-      and result.from.size + result.to.size <= 100
+  // The contract: it refuses for the true reason, or else connects the units where they first meet.
+  claim match refusal(units, from, to, day) {
+    some(reason) => fails NoConnection(given) and given == reason
+    none => succeeds and joins(units, from, to, day, result)
   }
 
-  // Stored units whose chains meet within 100 definitions are connected, where they first meet.
+  // No meeting within 100 definitions is sooner on either chain.
   claim every at: Meeting {
     if are_stored(units, from, to) and meet(units, from, to, day, at) and at.from + at.to <= 100 {
       succeeds and result.from.size <= at.from and result.to.size <= at.to
@@ -123,17 +122,6 @@ pub fn connect(units: Units, from: Text, to: Text, day: Date) -> Connection {
 
   claim if succeeds and has_sound_definitions(units) {
     are_lowest(result.from) and are_lowest(result.to)
-  }
-
-  // A refusal gives the true reason.
-  claim (fails NoConnection.no_such_unit) == not are_stored(units, from, to)
-  claim if are_stored(units, from, to) {
-    (fails NoConnection.unrelated) == every at: Meeting { not meet(units, from, to, day, at) }
-  }
-
-  claim match refusal(units, from, to, day) {
-    some(reason) => fails NoConnection(given) and given == reason
-    none => succeeds and joins(units, from, to, day, result)
   }
 
   if not units.has(from) or not units.has(to) { fail NoConnection.no_such_unit }
@@ -148,6 +136,8 @@ pub fn connect(units: Units, from: Text, to: Text, day: Date) -> Connection {
   to_steps = second.steps[..second.steps.size - shared]
   proof no_earlier_meeting(units, from, to, day, first, second, shared)
   if from_steps.size + to_steps.size > max_steps { fail NoConnection.too_far }
+  prove follows_chain(units, from, day, from_steps) and follows_chain(units, to, day, to_steps)
+  prove meet(units, from, to, day, Meeting { from: from_steps.size, to: to_steps.size })
   Connection { from: from_steps, to: to_steps }
 }
 
