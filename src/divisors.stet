@@ -19,25 +19,15 @@ spec fn is_sum(n: Int, weights: Weights, a: Int, b: Int) -> Bool {
 // them.
 pub spec fn are_coprime(a: Int, b: Int) -> Bool { combines(1, a, b) }
 
-// Divides both numbers by their greatest common divisor.
-pub fn cancel(a: Nat, b: Nat) -> (Nat, Nat) {
-  require not b.is_zero()
-  claim result.1.value() > 0 and result.0.value() * b.value() == a.value() * result.1.value()
-  claim are_coprime(result.0.value(), result.1.value())
-
-  common = gcd(a, b)
-  proof quotients_are_coprime(a.value(), b.value(), common.value())
-  (quotient(a, common), quotient(b, common))
-}
-
 // Two numbers, as `first` and `second` times their greatest common divisor.
 pub data Split { common: Nat, first: Nat, second: Nat }
 
+// Divides both numbers by their greatest common divisor.
 pub fn split(a: Nat, b: Nat) -> Split {
   require not b.is_zero()
   claim result.first.value() * result.common.value() == a.value()
   claim result.second.value() * result.common.value() == b.value()
-  claim are_coprime(result.first.value(), result.second.value())
+  claim result.second.value() > 0 and are_coprime(result.first.value(), result.second.value())
 
   common = gcd(a, b)
   proof quotients_are_coprime(a.value(), b.value(), common.value())
@@ -128,6 +118,7 @@ fn shortcut(a: Nat, b: Nat) -> (Nat, Nat)? {
 }
 
 const leading_bits = 62
+
 type Leading = Int where 0 <= it < 1 << leading_bits
 
 fn leading(number: Nat, shift: Size) -> Leading {

@@ -4,7 +4,7 @@ part proofs/ratio
 import big { Integer, Nat }
 import json { Json }
 import server/store
-import ./divisors { are_coprime }
+import ./divisors { Split, are_coprime }
 
 // This module only makes Ratios in lowest terms, so `==` compares their values. Each function
 // claims that, and not the type, whose claim would cost a gcd whenever a remembered factor was
@@ -211,7 +211,7 @@ fn reduced(numerator: Integer, denominator: Nat) -> Ratio {
   require not denominator.is_zero()
   claim result.is_fraction(numerator.value(), denominator.value()) and result.is_lowest()
 
-  (above, below) = divisors.cancel(numerator.magnitude, denominator)
+  Split { first: above, second: below, .. } = divisors.split(numerator.magnitude, denominator)
   proof divisors.coprime_either_way(above.value(), below.value())
   Ratio {
     numerator: Integer.from_sign_and_magnitude(numerator.negative, above),

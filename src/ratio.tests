@@ -1,4 +1,4 @@
-fn of(text: Str) -> Ratio { parse(text) else panic("that's a number") }
+import ./samples { number }
 
 test "whole numbers, fractions and decimals are read exactly, in lowest terms" {
   (text, shown) = each(
@@ -12,7 +12,7 @@ test "whole numbers, fractions and decimals are read exactly, in lowest terms" {
     ("0/7", "0"),
     ("36893488147419103232/6", "18446744073709551616/3"),
   )
-  expect "{of(text)}" == shown
+  expect "{number(text)}" == shown
 }
 
 test "anything else isn't a number" {
@@ -22,7 +22,7 @@ test "anything else isn't a number" {
 
 test "a term has at most 5,000 digits" {
   (longest, too_long) = ("7".repeat(5000), "7".repeat(5001))
-  expect "{of("{longest}/2")}" == "{longest}/2"
+  expect "{number("{longest}/2")}" == "{longest}/2"
   expect parse(each(too_long, "1/{too_long}", "0.{longest}")) is none
 }
 
@@ -36,31 +36,31 @@ fn plain_text(numerator: Int, denominator: Int) -> Text {
 }
 
 test "a product is exact, and in lowest terms" (a: i16, b: Denominator, c: i16, d: Denominator) {
-  expect "{of("{a}/{b}").times(of("{c}/{d}"))}" == plain_text(Int(a) * c, Int(b) * d)
+  expect "{number("{a}/{b}").times(number("{c}/{d}"))}" == plain_text(Int(a) * c, Int(b) * d)
 }
 
 test "multiplying by a ratio's inverse undoes multiplying by it" (a: Int, b: u64, c: u64, d: u64) {
-  quantity = of("{a}/{b}1")
-  factor: Positive = of("{c}{d}1/{d}{b}1")
+  quantity = number("{a}/{b}1")
+  factor: Positive = number("{c}{d}1/{d}{b}1")
   expect quantity.times(factor).times(inverse(factor)) == quantity
 }
 
 test "a sum is exact, and in lowest terms" (a: i16, b: Denominator, c: i16, d: Denominator) {
-  sum = of("{a}/{b}").plus(of("{c}/{d}"))
+  sum = number("{a}/{b}").plus(number("{c}/{d}"))
   expect "{sum}" == plain_text(Int(a) * d + Int(c) * b, Int(b) * d)
 }
 
 test "a sum cancels what its denominators share" {
   (x, y, sum) = each(("1/6", "1/3", "1/2"), ("5/12", "-5/12", "0"), ("7/10", "2/15", "5/6"))
-  expect "{of(x).plus(of(y))}" == sum and of(x).plus(zero()) == of(x)
+  expect "{number(x).plus(number(y))}" == sum and number(x).plus(zero()) == number(x)
 }
 
 test "ratios are ordered by value" (a: i16, b: Denominator, c: i16, d: Denominator) {
-  expect of("{a}/{b}").is_less_than(of("{c}/{d}")) == (Int(a) * d < Int(c) * b)
+  expect number("{a}/{b}").is_less_than(number("{c}/{d}")) == (Int(a) * d < Int(c) * b)
 }
 
 test "a decimal has exactly its places, rounds halves away from zero, and is never -0" {
-  (number, places, decimal) = each(
+  (text, places, decimal) = each(
     ("924", 2, "924.00"),
     ("4544/125", 2, "36.35"),
     ("11/20", 1, "0.6"),
@@ -74,5 +74,5 @@ test "a decimal has exactly its places, rounds halves away from zero, and is nev
     ("0", 3, "0.000"),
     ("2/3", 20, "0.66666666666666666667"),
   )
-  expect of(number).to_decimal(places) == decimal
+  expect number(text).to_decimal(places) == decimal
 }

@@ -132,7 +132,7 @@ proof fn split_sum_is_exact(a: Int, c: Int, b: Int, d: Int, g: Int, n: Int, m: I
 
 // `sum` is the numerator of x + y over just the shared part of their denominators, and then
 // reduced. If x and y are in lowest terms, nothing is left to cancel with the other two parts.
-proof fn split_sum_is_lowest(x: Ratio, y: Ratio, parts: divisors.Split, sum: Ratio) {
+proof fn split_sum_is_lowest(x: Ratio, y: Ratio, parts: Split, sum: Ratio) {
   spec (xn, yn) = (x.numerator.value(), y.numerator.value())
   spec (first, second, common) = (parts.first.value(), parts.second.value(), parts.common.value())
   spec (above, below) = (sum.numerator.value(), sum.denominator.value())
