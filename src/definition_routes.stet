@@ -104,8 +104,10 @@ fn define_as_written(
 
   // What's saved is what the editor wrote.
   claim if succeeds {
-    editing.only_edits(old units, units, id, start)
+    editing.only_revises(old units, units, id)
+      and (old units).row(id) is some(was)
       and units.row(id) is some(now)
+      and now.history.differs_only_on(was.history, start)
       and any saved in now.history.definitions {
         saved.start == start and saved.unit == new.unit and saved.factor.is_written_as(new.factor)
       }

@@ -17,25 +17,13 @@ pub type EditRefusal =
   | start_taken
   | loops_on(Date)
 
-// Whether nothing has changed but the definition of `id` that starts on `start`, and its revision.
-pub spec fn only_edits(was: Units, units: Units, id: Text, start: Date) -> Bool {
+// Whether nothing has changed but the history of `id`, which has a higher revision.
+pub spec fn only_revises(was: Units, units: Units, id: Text) -> Bool {
   units.differs_only_at(was, id)
     and was.row(id) is some(before)
     and units.row(id) is some(after)
     and after.name == before.name
     and after.region == before.region
-    and after.history.differs_only_on(before.history, start)
-    and after.history.revision > before.history.revision
-}
-
-// Whether nothing has changed but the start of one of the definitions of `id`, and its revision.
-spec fn only_moves(was: Units, units: Units, id: Text, start: Date, new_start: Date) -> Bool {
-  units.differs_only_at(was, id)
-    and was.row(id) is some(before)
-    and units.row(id) is some(after)
-    and after.name == before.name
-    and after.region == before.region
-    and after.history.is_move_of(before.history, start, new_start)
     and after.history.revision > before.history.revision
 }
 
@@ -59,8 +47,9 @@ pub fn define(edit units: Units, id: Str, definition: Definition, condition: Con
       fails EditRefusal.too_many_definitions
     } else {
       (succeeds or fails EditRefusal.loops_on(_))
-        and only_edits(old units, units, id, definition.start)
+        and only_revises(old units, units, id)
         and units.row(id) is some(now)
+        and now.history.differs_only_on(was.history, definition.start)
         and now.history.definitions.has(definition)
     }
   } else {
@@ -86,8 +75,9 @@ pub fn withdraw(edit units: Units, id: Str, start: Date, condition: Condition) {
       fails EditRefusal.no_such_definition
     } else {
       (succeeds or fails EditRefusal.loops_on(_))
-        and only_edits(old units, units, id, start)
+        and only_revises(old units, units, id)
         and units.row(id) is some(now)
+        and now.history.differs_only_on(was.history, start)
         and not now.history.starts_on(start)
     }
   } else {
@@ -118,7 +108,9 @@ pub fn move(edit units: Units, id: Str, start: Date, new_start: Date, condition:
       fails EditRefusal.start_taken
     } else {
       (succeeds or fails EditRefusal.loops_on(_))
-        and only_moves(old units, units, id, start, new_start)
+        and only_revises(old units, units, id)
+        and units.row(id) is some(now)
+        and now.history.is_move_of(was.history, start, new_start)
     }
   } else {
     fails EditRefusal.no_such_unit
