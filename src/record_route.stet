@@ -15,10 +15,17 @@ import ./state { database }
 import ./units { Units }
 import ./history
 
-pub fn add_routes(edit router: http.Router<Text>) {
+// The server's own limits would stop a costly record with a 500 or a 504, and not as `over_cpu`.
+const work_limits = tasks.Limits { cpu: :total(5s), memory: 256 << 20 }
+
+pub fn add_routes(edit router: http.Router<Text>) { add_routes_within(edit router, work_limits) }
+
+fn add_routes_within(edit router: http.Router<Text>, limits: tasks.Limits) {
   // The request's own limit on memory mustn't be reached before the work's.
-  router.with(http.Options { max_body: 1 << 20, memory: 2 * work_limits.memory }, group => {
-    group.read("POST /convert/record", convert)
+  router.with(http.Options { max_body: 1 << 20, memory: 2 * limits.memory }, group => {
+    group.read("POST /convert/record", (_: Anyone, request: Request, record: Record) => {
+      convert(request, record, limits)
+    })
   })
 }
 
@@ -33,12 +40,9 @@ data WrittenAmount { quantity: Text, unit: WrittenUnit }
 data WrittenEntry { date: Text, amounts: Amounts }
 data Record is Json { to: Text, places: Places = 2, entries: Entries }
 
-// The server's own limits would stop a costly record with a 500 or a 504, and not as `over_cpu`.
-const work_limits = tasks.Limits { cpu: :total(5s), memory: 256 << 20 }
-
-fn convert(_: Anyone, request: Request, record: Record) -> Response {
+fn convert(request: Request, record: Record, limits: tasks.Limits) -> Response {
   // It's all one read, so no edit can come between two of the readings.
-  tasks.isolated(limits: work_limits, () => {
+  tasks.isolated(limits, () => {
     database.read(request, state => http.json_of(200, answer(state.units, record)))
   }) catch tasks.StopReport(report) {
     fail stop_error(report.reason)

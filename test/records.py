@@ -1,7 +1,7 @@
 #!/usr/bin/env python3
-"""Sends the built server records at each of their limits, and records that race with edits.
+"""Sends the built server records at their limits on size and CPU time, and records that race with edits.
 
-The limit on CPU time can't be tried in a scene, where reaching it fails the test.
+A scene doesn't measure real CPU time. The limit on memory is tried in src/record_route.tests.
 """
 import json
 import math

@@ -4,9 +4,9 @@ import json
 import server/scenarios { Reply, TestClient, anonymous, as_user, power_loss, start }
 import ../main
 
-pub fn with_server(scene: fn()) {
-  scenarios.run(main.main, settings: ["ADMIN_NAME=admin", "ADMIN_PASSWORD=admin password"], scene)
-}
+pub const admin_settings: [Str] = ["ADMIN_NAME=admin", "ADMIN_PASSWORD=admin password"]
+
+pub fn with_server(scene: fn()) { scenarios.run(main.main, settings: admin_settings, scene) }
 
 pub fn restart_after_power_loss() {
   power_loss()
