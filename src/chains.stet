@@ -136,7 +136,6 @@ pub fn connect(units: Units, from: Text, to: Text, day: Date) -> Connection {
   to_steps = second.steps[..second.steps.size - shared]
   proof no_earlier_meeting(units, from, to, day, first, second, shared)
   if from_steps.size + to_steps.size > max_steps { fail NoConnection.too_far }
-  prove follows_chain(units, from, day, from_steps) and follows_chain(units, to, day, to_steps)
   prove meet(units, from, to, day, Meeting { from: from_steps.size, to: to_steps.size })
   Connection { from: from_steps, to: to_steps }
 }

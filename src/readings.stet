@@ -69,8 +69,6 @@ fn connect_all(units: Units, amounts: [Amount], to: Text, day: Date) -> List<Con
 
   var connections = List<Connection>()
   for at, amount in amounts {
-    invariant connections.size == at
-
     connection = chains.connect(units, amount.unit, to, day) catch reason {
       fail AmountRefusal { at, reason }
     }

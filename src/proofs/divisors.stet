@@ -122,6 +122,8 @@ pub proof fn divisors_are_coprime(a: Int, b: Int, c: Int, d: Int) {
   combines_by(a, 1, a, 0, b)
   combines_by(b, 0, a, 1, b)
   combines_by(0, 0, a, 0, b)
+
+  // c is a multiple of a, and d of b.
   combines_through(c, a, 0, a, b)
   combines_through(d, b, 0, a, b)
 
